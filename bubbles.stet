@@ -1,0 +1,1 @@
+// Reads the pencil marks on a scanned answer sheet.
