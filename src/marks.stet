@@ -1,0 +1,85 @@
+// Learns how dark one writer's marks are, and judges each bubble against that.
+
+// An amount of pencil, from 0 for bare paper to 1,000 for the black of the corner marks.
+pub type Darkness = Int where 0 <= it <= 1000
+
+// What's in a bubble once the form's own print has been subtracted.
+pub data Measure {
+  // The average over the bubble.
+  darkness: Darkness,
+  // The average over its darkest tenth. A tick or a dot shows here, though it adds little darkness.
+  peak: Darkness,
+  // False if the ring is missing or the paper around it is covered, so that the numbers mean
+  // little.
+  is_legible: Bool = true,
+}
+
+pub data Writer {
+  // The darkness of the writer's usual mark, or 0 if the sheet has none.
+  typical: Darkness,
+  // The darkness of their darkest marks, apart from a rare blot.
+  darkest: Darkness,
+}
+
+pub type Verdict =
+  | empty  // It's untouched, or was erased.
+  | mark
+  | faint    // It's too dark for an erasure, and too light for a mark.
+  | partial  // It has a tick, a cross, a dot or a stray line.
+  | illegible
+
+// Anything lighter than these can be the scanner's noise, or what's left of the print.
+const noise_darkness = 60
+const noise_peak = 180
+
+// Nothing lighter than this is a mark, and nothing this dark is an erasure, whoever wrote it.
+const lightest_mark = 200
+
+// Whether the pencil is spread over the bubble, and not just in a stroke or two.
+fn Measure.is_filled(self) -> Bool { @darkness * 100 >= @peak * 55 }
+
+// Returns the darkness of a question's likeliest mark, or none if it has nothing like one.
+pub fn darkest_fill(bubbles: [Measure]) -> Darkness? {
+  bubbles
+    .filter(bubble => bubble.is_legible and bubble.is_filled())
+    .map(bubble => bubble.darkness)
+    .filter(darkness => darkness >= noise_darkness)
+    .max()
+}
+
+// Learns from the darkest fill of each question, since an erasure beside a mark says nothing about
+// how hard the writer presses.
+pub fn Writer.learn(questions: [List<Measure>]) -> Writer {
+  fills = questions.filter_map(bubbles => darkest_fill(bubbles)).sorted()
+  if fills.is_empty() { return Writer { typical: 0, darkest: 0 } }
+
+  last = fills.size - 1
+  Writer { typical: fills[last / 2], darkest: fills[last - fills.size / 20] }
+}
+
+// On a sheet with more erasures than marks, the typical fill is an erasure. So a mark has to stand
+// comparison with the darkest ones too.
+fn Writer.is_dark_enough(self, darkness: Darkness) -> Bool {
+  darkness >= lightest_mark and darkness * 100 >= @typical * 60 and darkness * 100 >= @darkest * 45
+}
+
+fn Writer.can_ignore(self, bubble: Measure) -> Bool {
+  is_light = bubble.darkness < noise_darkness
+    or (bubble.darkness < lightest_mark and bubble.darkness * 100 < @typical * 30)
+  has_no_stroke = bubble.peak < noise_peak or bubble.peak * 100 < @typical * 50
+  is_light and has_no_stroke
+}
+
+pub fn Writer.judge(self, bubble: Measure) -> Verdict {
+  if not bubble.is_legible { return :illegible }
+  if @can_ignore(bubble) { return :empty }
+  if not bubble.is_filled() { return :partial }
+  if @is_dark_enough(bubble.darkness) { :mark } else { :faint }
+}
+
+// Whatever was learned of the writer, a bubble that's ignored is under half as dark as any mark.
+pub proof fn marks_stand_out(writer: Writer, marked: Measure, ignored: Measure) {
+  require writer.judge(marked) == :mark, writer.judge(ignored) == :empty
+  claim ignored.darkness * 2 < marked.darkness
+  claim ignored.darkness < 200 <= marked.darkness
+}
