@@ -1,0 +1,23 @@
+// Points on the page or in the image. In both, x runs to the right and y runs down.
+
+pub data Point { x: F64, y: F64 }
+
+pub fn Point.plus(self, other: Point) -> Point { Point { x: @x + other.x, y: @y + other.y } }
+pub fn Point.minus(self, other: Point) -> Point { Point { x: @x - other.x, y: @y - other.y } }
+pub fn Point.scaled(self, factor: F64) -> Point { Point { x: @x * factor, y: @y * factor } }
+pub fn Point.dot(self, other: Point) -> F64 { @x * other.x + @y * other.y }
+pub fn Point.cross(self, other: Point) -> F64 { @x * other.y - @y * other.x }
+pub fn Point.length(self) -> F64 { @dot(self).sqrt() }
+pub fn Point.distance(self, other: Point) -> F64 { @minus(other).length() }
+pub fn Point.is_finite(self) -> Bool { @x.is_finite() and @y.is_finite() }
+
+// Whether the points go clockwise around a convex shape.
+pub fn is_clockwise(corners: [Point; 4]) -> Bool {
+  for at, corner in corners {
+    next = corners[(at + 1) % 4]
+    turn = next.minus(corner).cross(corners[(at + 2) % 4].minus(next))
+    if not (turn.is_finite() and turn > 0.0) { return false }
+  }
+
+  true
+}

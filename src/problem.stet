@@ -1,0 +1,19 @@
+// Why a sheet wasn't read. Where a case holds a number, that's the index of the question at fault.
+pub type Problem =
+  | bad_corners
+  | bad_sizes
+  | bad_orientation_mark
+  | no_questions
+  | bad_choice_count(Int)
+  | misplaced_bubble(Int)
+
+pub fn Problem.message(self) -> Str {
+  match self {
+    :bad_corners => "the template's corners don't go clockwise around the page"
+    :bad_sizes => "the template's sizes aren't all positive numbers"
+    :bad_orientation_mark => "an orientation mark's position isn't a finite number"
+    :no_questions => "the template has no questions"
+    :bad_choice_count(_) => "a question doesn't have from 1 to 64 bubbles"
+    :misplaced_bubble(_) => "a bubble overlaps another, or its position isn't a finite number"
+  }
+}
