@@ -1,0 +1,50 @@
+import ./marks { Darkness }
+
+const writer = Writer { typical: 600, darkest: 700 }
+
+fn fills(darknesses: [Darkness]) -> List<Measure> {
+  darknesses.map(darkness => Measure { darkness, peak: darkness })
+}
+
+fn single(darknesses: [Darkness]) -> Outcome { decide(:single_choice, fills(darknesses), writer) }
+
+fn several(darknesses: [Darkness]) -> Outcome {
+  decide(:multiple_choice, fills(darknesses), writer)
+}
+
+test single {
+  [0, 600, 0, 0]     => :answered(0b0010)
+  [150, 0, 0, 600]   => :answered(0b1000)
+  [0, 0, 0, 0]       => :blank
+  [0, 150, 0, 0]     => :blank
+  [600, 600, 0, 0]   => :multiple
+  [700, 0, 490, 0]   => :multiple
+  [700, 0, 489, 0]   => :doubtful(:uneven_marks, 0b0101)
+  [700, 700, 400, 0] => :multiple
+  [0, 250, 0, 0]     => :doubtful(:faint_mark, 0b0010)
+  [600, 250, 0, 150] => :doubtful(:faint_mark, 0b0011)
+  [250, 250, 0, 0]   => :doubtful(:faint_mark, 0b0011)
+}
+
+test several {
+  [600, 0, 400, 150] => :answered(0b0101)
+  [0, 150, 0, 0]     => :blank
+  [600, 0, 250, 0]   => :doubtful(:faint_mark, 0b0101)
+}
+
+test "a stray stroke or a damaged bubble puts even a good mark in doubt" {
+  kind = each(Kind.all)
+  good = Measure { darkness: 600, peak: 700 }
+  tick = Measure { darkness: 100, peak: 700 }
+  torn = Measure { darkness: 0, peak: 0, is_legible: false }
+  expect decide(kind, [good, tick], writer) == :doubtful(:partial_mark, 0b11)
+  expect decide(kind, [good, tick, torn], writer) == :doubtful(:illegible, 0b111)
+}
+
+test "the 64th bubble is the top bit" {
+  expect single(List.filled(63, Darkness(0)) + [600]) == :answered(1 << 63)
+}
+
+test "a tie is never answered, whoever wrote it" (tied: Measure, anyone: Writer) {
+  expect decide(:single_choice, [tied, tied], anyone) is not :answered(_)
+}
