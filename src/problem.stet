@@ -6,6 +6,7 @@ pub type Problem =
   | no_questions
   | bad_choice_count(Int)
   | misplaced_bubble(Int)
+  | bad_image
 
 pub fn Problem.message(self) -> Str {
   match self {
@@ -15,5 +16,6 @@ pub fn Problem.message(self) -> Str {
     :no_questions => "the template has no questions"
     :bad_choice_count(_) => "a question doesn't have from 1 to 64 bubbles"
     :misplaced_bubble(_) => "a bubble overlaps another, or its position isn't a finite number"
+    :bad_image => "the image's width, height and stride don't fit its pixels"
   }
 }
