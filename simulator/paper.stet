@@ -1,0 +1,173 @@
+// A sheet of paper to print a form on, and to mark with a pencil. Lengths are in millimeters, and
+// a darkness is from 0 to 1.
+
+import math { tau }
+import random { Rng }
+import ./form { Form }
+import /src/geometry { Point }
+
+pub type Paper {
+  pub readonly form: Form,
+  pub readonly dots_per_mm: F64,
+  columns: Int,
+  // The share of the light that each dot reflects.
+  dots: List<F64>,
+  rng: Rng,
+}
+
+// Returns the form with nothing marked. `ink` is the darkness of its rings and letters.
+pub fn Paper.print(
+  take form: Form,
+  dots_per_mm: F64 = 4.0,
+  ink: F64 = 0.6,
+  seed: Int = 1,
+) -> Paper {
+  columns = (form.width * dots_per_mm).to_int_clamped()
+  dots = List.filled(columns * (form.height * dots_per_mm).to_int_clamped(), 1.0)
+  var paper = Paper { form, dots_per_mm, columns, dots, rng: random.new(seed) }
+  for center in form.corners() { paper.square(center) }
+  for center in form.orientation_marks { paper.square(center) }
+  for row in form.rows {
+    for bubble in row {
+      paper.ring(bubble.center, ink)
+      paper.line(glyph(bubble.label).map(((x, y)) => Point { x, y }.plus(bubble.center)), 0.25, ink)
+    }
+  }
+
+  paper
+}
+
+// Returns a letter as one line through these points.
+fn glyph(label: u8) -> List<(F64, F64)> {
+  match label {
+    'A' => [(-0.8, 1.0), (0.0, -1.0), (0.8, 1.0), (0.5, 0.3), (-0.5, 0.3)]
+    'B' => [(-0.6, 0.0), (0.7, -0.5), (-0.6, -1.0), (-0.6, 1.0), (0.8, 0.6), (-0.6, 0.0)]
+    'C' => [(0.7, -0.8), (-0.2, -1.0), (-0.8, 0.0), (-0.2, 1.0), (0.7, 0.8)]
+    'D' => [(-0.6, -1.0), (0.4, -0.8), (0.8, 0.0), (0.4, 0.8), (-0.6, 1.0), (-0.6, -1.0)]
+    'E' => [
+      (0.7, -1.0),
+      (-0.6, -1.0),
+      (-0.6, 0.0),
+      (0.5, 0.0),
+      (-0.6, 0.0),
+      (-0.6, 1.0),
+      (0.7, 1.0),
+    ]
+    else => []
+  }
+}
+
+// Darkens a shape that's within `reach` of `center`. `depth` says how far inside the shape a point
+// is, given its offset from the center. `grain` is how much the darkness varies from dot to dot.
+fn Paper.paint(
+  edit self,
+  center: Point,
+  reach: F64,
+  darkness: F64,
+  grain: F64,
+  depth: fn(Point) -> F64,
+) {
+  for y in @span(center.y, reach, @dots.size / @columns) {
+    for x in @span(center.x, reach, @columns) {
+      point = Point { x: F64(x) + 0.5, y: F64(y) + 0.5 }.scaled(1.0 / @dots_per_mm)
+      covered = (depth(point.minus(center)) * @dots_per_mm + 0.5).clamp(0.0, 1.0)
+      if covered == 0.0 { continue }
+      absorbed = min(covered * darkness * (1.0 + @jitter(grain)), 1.0)
+      @dots[y * @columns + x] *= 1.0 - absorbed
+    }
+  }
+}
+
+fn Paper.span(self, middle: F64, reach: F64, count: Int) -> List<Int> {
+  first = ((middle - reach) * @dots_per_mm - 1.0).to_int_clamped(0, count)
+  end = ((middle + reach) * @dots_per_mm + 2.0).to_int_clamped(first, count)
+  List.filled_by(end - first, at => first + at)
+}
+
+fn Paper.jitter(edit self, most: F64) -> F64 { (@rng.float() * 2.0 - 1.0) * most }
+
+fn Paper.near(edit self, point: Point, most: F64) -> Point {
+  Point { x: point.x + @jitter(most), y: point.y + @jitter(most) }
+}
+
+pub fn Paper.square(edit self, center: Point) {
+  half = form.mark_size / 2.0
+  @paint(center, half, 0.95, 0.0, offset => half - max(offset.x.abs(), offset.y.abs()))
+}
+
+pub fn Paper.disc(edit self, center: Point, radius: F64, darkness: F64) {
+  @paint(center, radius, darkness, 0.0, offset => radius - offset.length())
+}
+
+fn Paper.ring(edit self, center: Point, ink: F64) {
+  (across, down) = (@form.bubble_width / 2.0, @form.bubble_height / 2.0)
+  @paint(center, max(across, down) + 0.2, ink, 0.0, offset => {
+    0.15 - depth_in_oval(offset, across, down).abs()
+  })
+}
+
+fn depth_in_oval(offset: Point, across: F64, down: F64) -> F64 {
+  radii = (offset.x / across).hypot(offset.y / down)
+  if radii == 0.0 { min(across, down) } else { offset.length() * (1.0 / radii - 1.0) }
+}
+
+pub fn Paper.line(edit self, points: [Point], width: F64, darkness: F64) {
+  start = points.first() else return
+  var reach = 0.0
+  for point in points { reach = max(reach, point.distance(start) + width) }
+  @paint(start, reach, darkness, 0.0, offset => {
+    var nearest = reach
+    for at in 1..points.size {
+      nearest = min(nearest, distance_to_segment(start.plus(offset), points[at - 1], points[at]))
+    }
+
+    width / 2.0 - nearest
+  })
+}
+
+fn distance_to_segment(point: Point, from: Point, to: Point) -> F64 {
+  along = to.minus(from)
+  share = (point.minus(from).dot(along) / along.dot(along)).clamp(0.0, 1.0)
+  point.distance(from.plus(along.scaled(share)))
+}
+
+// Fills a bubble as a person would: off center, too large or too small, and unevenly. A light fill
+// is also what an eraser leaves.
+pub fn Paper.fill(edit self, question: Int, choice: Int, darkness: F64) {
+  center = @near(@form.center(question, choice), 0.3)
+  across = @form.bubble_width / 2.0 * (1.0 + @jitter(0.12))
+  down = @form.bubble_height / 2.0 * (1.0 + @jitter(0.12))
+  phase = @jitter(tau)
+  @paint(center, max(across, down) + 0.2, darkness, 0.3, offset => {
+    depth_in_oval(offset, across, down) + 0.15 * (phase + 5.0 * offset.y.atan2(offset.x)).sin()
+  })
+}
+
+pub fn Paper.tick(edit self, question: Int, choice: Int, darkness: F64) {
+  center = @form.center(question, choice)
+  start = @near(center.plus(Point { x: -1.3, y: 0.0 }), 0.5)
+  bottom = @near(center.plus(Point { x: -0.3, y: 1.2 }), 0.5)
+  end = @near(center.plus(Point { x: 1.8, y: -1.8 }), 0.5)
+  @line([start, bottom, end], 0.5, darkness)
+}
+
+// Leaves a circle of bare paper, as a tear or correction fluid does.
+pub fn Paper.white_out(edit self, center: Point, radius: F64) {
+  for y in @span(center.y, radius, @dots.size / @columns) {
+    for x in @span(center.x, radius, @columns) {
+      point = Point { x: F64(x) + 0.5, y: F64(y) + 0.5 }.scaled(1.0 / @dots_per_mm)
+      if point.distance(center) <= radius { @dots[y * @columns + x] = 1.0 }
+    }
+  }
+}
+
+// Returns the share of the light that's reflected at a point, or none if it's off the paper.
+pub fn Paper.light_at(self, point: Point) -> F64? {
+  (x, y) = (point.x * @dots_per_mm - 0.5, point.y * @dots_per_mm - 0.5)
+  left = try x.floor().to_int(0, @columns - 2)
+  top = try y.floor().to_int(0, @dots.size / @columns - 2)
+  (across, down, at) = (x - F64(left), y - F64(top), top * @columns + left)
+  above = @dots[at] * (1.0 - across) + @dots[at + 1] * across
+  below = @dots[at + @columns] * (1.0 - across) + @dots[at + @columns + 1] * across
+  above * (1.0 - down) + below * down
+}
