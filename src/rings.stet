@@ -1,0 +1,100 @@
+// Finds a printed ring near where it's expected. Lengths are in the ring's radii.
+
+import ./geometry { Point, origin }
+import ./image { Plane }
+import ./oval { Oval, absorbed }
+import ./ranks { quantile }
+
+// There's paper this far from a bubble's center, between it and its neighbors.
+pub const paper_radius = 1.35
+
+// The search is on a grid with this many steps in a radius.
+const steps = 8
+
+// A wide search stops short of half the way to the next ring, so that it can't find two.
+pub table Search | reach: Int {
+  wide           | 7
+  narrow         | 2
+}
+
+// The outer circle fits within this many steps of a center.
+const margin = 11
+
+const ring_steps = circle_on_grid(F64(steps))
+const paper_steps = circle_on_grid(paper_radius * F64(steps))
+
+fn circle_on_grid(radius: F64) -> List<(Int, Int)> {
+  var points = List<(Int, Int)>()
+  for y in -margin..=margin {
+    for x in -margin..=margin {
+      if F64(x).hypot(F64(y)).is_near(radius, 0.5) { points.push((x, y)) }
+    }
+  }
+
+  points
+}
+
+// Returns the offset at which a circle is darkest, compared with the paper just outside it. That
+// finds a filled bubble too. If nothing is there, the offset is arbitrary.
+pub fn best_offset(plane: Plane, expected: Oval, search: Search) -> Point {
+  half = search.reach + margin
+  side = 2 * half + 1
+  var patch = List<F64>()
+  for y in -half..=half {
+    for x in -half..=half { patch.push(plane.gray_at(expected.pixel_at(in_radii(x, y)))) }
+  }
+
+  count = 2 * search.reach + 1
+  rings = circle_means(patch, side, ring_steps)
+  papers = circle_means(patch, side, paper_steps)
+  scores = List.filled_by(rings.size, at => papers[at] - rings[at])
+  best = scores.find_max_by(score => score) else panic("a search has at least one place")
+
+  (x, y) = (best % count, best / count)
+  var between = origin
+  if 0 < x < count - 1 {
+    between.x = summit(scores[best - 1], scores[best], scores[best + 1])
+  }
+
+  if 0 < y < count - 1 {
+    between.y = summit(scores[best - count], scores[best], scores[best + count])
+  }
+
+  in_radii(x - search.reach, y - search.reach).plus(between.scaled(1.0 / F64(steps)))
+}
+
+fn in_radii(x: Int, y: Int) -> Point { Point { x: F64(x), y: F64(y) }.scaled(1.0 / F64(steps)) }
+
+// Returns the circle's mean gray for each place in a square patch where it could be, row by row.
+fn circle_means(patch: [F64], side: Int, circle: [(Int, Int)]) -> List<F64> {
+  count = side - 2 * margin
+  var totals = List.filled(count * count, 0.0)
+  for (x, y) in circle {
+    for row in 0..count {
+      grays = patch[(margin + row + y) * side + margin + x..][..count]
+      edit row_totals = totals[row * count..][..count]
+      for column in 0..count { row_totals[column] += grays[column] }
+    }
+  }
+
+  totals.map(total => total / F64(circle.size))
+}
+
+// Returns where a parabola through three scores is highest, from -0.5 to 0.5.
+fn summit(before: F64, best: F64, after: F64) -> F64 {
+  curve = 2.0 * best - before - after
+  if curve > 0.0 { (after - before) / (2.0 * curve) } else { 0.0 }
+}
+
+// Whether there's ink or pencil on at least three quarters of the ring. A circle that only cuts
+// across other rings doesn't have that. `contrast` is the share of light that a corner mark
+// absorbs.
+pub fn is_present(plane: Plane, ring: Oval, contrast: F64) -> Bool {
+  if not ring.is_within(plane) { return false }
+
+  // Two circles allow for a ring that's a little larger or smaller than the template says.
+  inner = ring.grays_around(plane, 0.95)
+  outer = ring.grays_around(plane, 1.05)
+  darkest = List.filled_by(inner.size, at => min(inner[at], outer[at]))
+  absorbed(quantile(darkest, 0.75), ring.paper_around(plane, paper_radius)) >= 0.05 * contrast
+}
