@@ -1,0 +1,83 @@
+import /simulator/form { Form }
+import /simulator/paper { Paper }
+import /simulator/scanner { Scanner }
+
+const card = form.card()
+
+fn register_as(layout: Form, paper: Paper, scanner: Scanner = Scanner {}) -> Registration {
+  register(layout.template(layout.questions()), scanner.scan(paper).image())
+}
+
+// Expects each bubble to be found within a quarter of a millimeter of where it was printed.
+fn expect_lined_up(paper: Paper, scanner: Scanner) {
+  scan = scanner.scan(paper)
+  found = register(paper.form.template(paper.form.questions()), scan.image())
+  expect (found.degrees - scanner.degrees).to_radians().cos() > 0.999
+  for question, sites in found.sites {
+    for choice, site in sites {
+      seen = scanner.page_point(paper, scan, site.oval.center)
+      expect site.has_ring and seen.distance(paper.form.center(question, choice)) < 0.25
+    }
+  }
+}
+
+test "a sheet is lined up at any angle" {
+  expect_lined_up(Paper.print(card), Scanner { degrees: each(0.0, -7.0, 90.0, 180.0, 225.0) })
+}
+
+test "a tilted, stretched and bowed sheet is lined up" {
+  bow = Point { x: -1.0, y: 1.5 }
+  expect_lined_up(Paper.print(card), Scanner { degrees: 176.0, keystone: 0.02, stretch: 0.03, bow })
+}
+
+test "a faint, unevenly lit sheet on a black lid is lined up" {
+  expect_lined_up(Paper.print(card), Scanner { degrees: 3.0, black: 190.0, shading: 0.3, lid: 5.0 })
+}
+
+test "a form with no orientation mark is turned by its rings, if they aren't symmetric" {
+  lopsided = Form { ..card, orientation_marks: [], rows: card.rows[..6] }
+  expect_lined_up(Paper.print(lopsided), Scanner { degrees: each(0.0, 180.0) })
+}
+
+test "a form that looks the same upside down is refused, or nearly the same" {
+  tall = form.grid(80.0, 160.0, 1, 16)
+  symmetric = Form { ..tall, orientation_marks: [], rows: tall.rows[..each(16, 15)] }
+  expect register_as(symmetric, Paper.print(symmetric)) fails :orientation_unknown
+}
+
+test "a sheet is refused if its orientation mark is gone" {
+  var paper = Paper.print(card)
+  paper.white_out(card.orientation_marks[0], 5.0)
+  expect register_as(card, paper) fails :orientation_unknown
+}
+
+test "a sheet is refused if a doodle imitates its orientation mark" {
+  var paper = Paper.print(card)
+  paper.disc(Point { x: 52.0, y: 98.0 }, 2.5, 0.7)
+  expect register_as(card, paper) fails :orientation_unknown
+}
+
+test "a mirror image is refused" {
+  scanner = Scanner { is_mirrored: true, degrees: each(0.0, 180.0) }
+  expect register_as(card, Paper.print(card), scanner) fails :orientation_unknown
+}
+
+test "a sheet is refused if a corner is torn off" {
+  var paper = Paper.print(card)
+  paper.white_out(card.corners()[each(0, 2)], 6.0)
+  expect register_as(card, paper) fails :no_corner_marks
+}
+
+test "a sheet is refused if its grid is off by half a row, a row or a column" {
+  shift = each(Point { x: 0.0, y: 3.5 }, Point { x: 0.0, y: 7.0 }, Point { x: -6.5, y: 0.0 })
+  var shifted = copy card
+  for edit row in shifted.rows {
+    for edit bubble in row { bubble.center = bubble.center.plus(shift) }
+  }
+
+  expect register_as(card, Paper.print(shifted)) fails :rings_misplaced
+}
+
+test "a scan with too few pixels is refused" {
+  expect register_as(card, Paper.print(card, 2.4)) fails :too_coarse
+}
