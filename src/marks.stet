@@ -30,7 +30,7 @@ pub type Verdict =
 
 // Anything lighter than these can be the scanner's noise, or what's left of the print.
 const noise_darkness = 60
-const noise_peak = 180
+pub const noise_peak = 180
 
 // Nothing lighter than this is a mark, and nothing this dark is an erasure, whoever wrote it.
 const lightest_mark = 200

@@ -1,0 +1,126 @@
+// Measures the pencil in each bubble. What's printed there is learned from the sheet's own unfilled
+// bubbles, so it has this scan's blur and this printer's ink, and is then subtracted.
+
+import ./geometry { Point }
+import ./marks { Darkness, Measure }
+import ./oval { absorbed }
+import ./ranks { quantile }
+import ./registration { Registration, Site }
+import ./rings { paper_radius }
+
+// The points at which a bubble is sampled, in radii. They stop just short of the ring's line, but
+// its blur reaches the outer ones.
+const samples = points_within(0.85)
+
+// The ring's blur doesn't reach this far in.
+const inner_radius = 0.6
+
+// It takes this many bubbles to tell what's printed in them from what's written in one.
+const least_examples = 3
+
+// The darkness at each of the sample points, where 1 is that of the corner marks.
+type Picture = List<F64>
+
+fn points_within(radius: F64) -> List<Point> {
+  var points = List<Point>()
+  for y in -7..=7 {
+    for x in -7..=7 {
+      point = Point { x: F64(x) / 7.0, y: F64(y) / 7.0 }
+      if point.length() <= radius { points.push(point) }
+    }
+  }
+
+  points
+}
+
+// Returns the measures of each question's bubbles.
+pub fn measure(sheet: Registration) -> List<List<Measure>> {
+  pictures = sheet.sites.map(question => question.map(site => picture_of(sheet, site)))
+  (bare_ring, lettered) = learn_print(sheet.sites, pictures)
+
+  List.filled_by(
+    sheet.sites.size,
+    question => List.filled_by(sheet.sites[question].size, choice => {
+      site = sheet.sites[question][choice]
+      print = lettered.get(site.label) else bare_ring
+      subtract(pictures[question][choice], print, site.has_ring and not is_covered(sheet, site))
+    }),
+  )
+}
+
+fn picture_of(sheet: Registration, site: Site) -> Picture {
+  paper = site.oval.paper_around(sheet.plane, paper_radius)
+  samples.map(point => {
+    absorbed(sheet.plane.gray_at(site.oval.pixel_at(point)), paper) / sheet.contrast
+  })
+}
+
+// Whether a blot or a wild fill covers the paper that the bubble is compared with, which would make
+// a mark look lighter than it is.
+fn is_covered(sheet: Registration, site: Site) -> Bool {
+  near = site.oval.paper_around(sheet.plane, paper_radius)
+  far = site.oval.paper_around(sheet.plane, 3.0)
+  absorbed(near, far) >= 0.2 * sheet.contrast
+}
+
+// Returns the picture of a ring with nothing in it, and those of the labels that could be learned.
+// For any other label only the ring is subtracted, so its letter errs toward a review.
+fn learn_print(sites: [List<Site>], pictures: [List<Picture>]) -> (Picture, Map<u8, Picture>) {
+  var unfilled = List<Picture>(), by_label = Map<u8, List<Picture>>()
+  for question, question_sites in sites {
+    for choice, site in question_sites {
+      picture = pictures[question][choice]
+      if not (site.has_ring and shows_paper(picture)) { continue }
+      unfilled.push(picture)
+      if site.label != 0 { by_label.get_or_insert(site.label, []).push(picture) }
+    }
+  }
+
+  var bare_ring = common_part(unfilled) else List.filled(samples.size, 0.0)
+  for at, point in samples {
+    if point.length() < inner_radius { bare_ring[at] = 0.0 }
+  }
+
+  var lettered = Map<u8, Picture>()
+  for label, examples in by_label {
+    if common_part(examples) is some(print) and explains(print, examples) {
+      lettered[label] = print
+    }
+  }
+
+  (bare_ring, lettered)
+}
+
+// Whether a quarter of the bubble is bare. Without this test, a student who filled C every time
+// would teach us that a printed C is solid.
+fn shows_paper(picture: Picture) -> Bool { quantile(picture, 0.25) < 0.06 }
+
+// Returns the darkness that three quarters of the pictures have at each point.
+fn common_part(pictures: [Picture]) -> Picture? {
+  if pictures.size < least_examples { return none }
+  List.filled_by(samples.size, at => quantile(pictures.map(picture => picture[at]), 0.25))
+}
+
+// Print is the same each time, and handwriting isn't. So if a student ticked C every time, a stroke
+// is left in many of the Cs after their common part is taken out.
+fn explains(print: Picture, examples: [Picture]) -> Bool {
+  with_strokes = examples.count(picture => subtract(picture, print, true).peak >= marks.noise_peak)
+  with_strokes * 2 < examples.size
+}
+
+fn subtract(picture: Picture, print: Picture, is_legible: Bool) -> Measure {
+  pencil =
+    List.filled_by(samples.size, at => picture[at] - print[at]).sorted_by(darkness => -darkness)
+
+  // Pencil can only darken what the print has left light.
+  room = print.sum(darkness => 1.0 - darkness)
+  darkest = pencil[..samples.size / 10]
+  Measure {
+    darkness: in_thousandths(pencil.sum() / room),
+    peak: in_thousandths(darkest.sum() / F64(darkest.size)),
+    is_legible,
+  }
+}
+
+// Noise can take a measure below bare paper, and a pen can be blacker than the corner marks.
+fn in_thousandths(darkness: F64) -> Darkness { (darkness * 1000.0).round().to_int_clamped(0, 1000) }
