@@ -1,1 +1,74 @@
 // Reads the pencil marks on a scanned answer sheet.
+
+import ./src/image { Image }
+import ./src/marks { Darkness, Writer }
+import ./src/output { Answer, Reading, Region, Review, has_one_status, lists_the_doubtful }
+import ./src/pencil
+import ./src/problem { Problem }
+import ./src/registration { Site }
+import ./src/template { Template }
+
+pub data Summary {
+  // How many items of the review list were filled in.
+  review_count: Int,
+  // How far the sheet was turned, clockwise, from -180 to 180.
+  degrees: F64,
+  // The writer's usual mark, where 1,000 is as dark as the corner marks. It's 0 if there's none.
+  mark_darkness: Darkness,
+}
+
+// Fills in an answer for each of the template's questions, and lists the doubtful ones in `review`.
+// Each array needs room for every question, and needn't be initialized. If the sheet is refused,
+// neither is changed. The call keeps nothing, and its result needn't be freed.
+export fn read_sheet(
+  template: Template,
+  image: Image,
+  edit answers: [Answer],
+  edit review: [Review],
+) -> Summary fails Problem {
+  spec count = template.questions.size
+
+  claim if fails { answers == old answers and review == old review }
+  claim if succeeds { registration.register returned _ }
+  claim if succeeds {
+    0 <= result.review_count <= count <= min(answers.size, review.size)
+      and (every answer in answers[..count] { has_one_status(answer) })
+      and lists_the_doubtful(review[..result.review_count], answers[..count])
+      and answers[count..] == (old answers)[count..]
+      and review[result.review_count..] == (old review)[result.review_count..]
+  }
+
+  template.check()
+  image.check()
+  if min(answers.size, review.size) < template.questions.size { fail :output_too_small }
+
+  sheet = registration.register(template, image)
+  measures = pencil.measure(sheet)
+  writer = Writer.learn(measures)
+  readings = List.filled_by(template.questions.size, at => Reading {
+    kind: template.questions[at].kind,
+    bubbles: measures[at],
+    region: region_around(sheet.sites[at], image),
+  })
+
+  review_count = output.fill_in(readings, writer, edit answers, edit review)
+  Summary { review_count, degrees: sheet.degrees, mark_darkness: writer.typical }
+}
+
+// Returns a line of English that says what a problem is. It has no zero byte after it.
+export fn describe(problem: Problem) -> Str { problem.message() }
+
+// Leaves half a radius around each bubble, as far as the image goes.
+fn region_around(sites: [Site], image: Image) -> Region {
+  var region = Region { left: image.width, top: image.height, right: 0, bottom: 0 }
+  for site in sites {
+    center = site.oval.center
+    reach = 1.5 * max(site.oval.across.length(), site.oval.down.length())
+    region.left = min(region.left, (center.x - reach).to_int_clamped(0, image.width))
+    region.top = min(region.top, (center.y - reach).to_int_clamped(0, image.height))
+    region.right = max(region.right, (center.x + reach).ceil().to_int_clamped(0, image.width))
+    region.bottom = max(region.bottom, (center.y + reach).ceil().to_int_clamped(0, image.height))
+  }
+
+  region
+}

@@ -7,6 +7,7 @@ pub type Problem =
   | bad_choice_count(Int)
   | misplaced_bubble(Int)
   | bad_image
+  | output_too_small
   | no_corner_marks
   | orientation_unknown
   | rings_misplaced
@@ -21,6 +22,7 @@ pub fn Problem.message(self) -> Str {
     :bad_choice_count(_) => "a question doesn't have from 1 to 64 bubbles"
     :misplaced_bubble(_) => "a bubble overlaps another, or its position isn't a finite number"
     :bad_image => "the image's width, height and stride don't fit its pixels"
+    :output_too_small => "the answer array or the review list is shorter than the template"
     :no_corner_marks => "the four corner marks weren't found"
     :orientation_unknown => "it isn't certain which way up the sheet is"
     :rings_misplaced => "the rings aren't where the template says: wrong form, or a damaged sheet"

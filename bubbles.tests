@@ -1,0 +1,151 @@
+import ./simulator/form { Form }
+import ./simulator/paper { Paper }
+import ./simulator/scanner { Scanner }
+import ./src/geometry { Point }
+import ./src/output { answered, blank, doubtful, multiple }
+import ./src/template { Bubble }
+
+const card = form.card()
+
+const stale_answer = Answer { status: 99, choices: 99 }
+
+const stale_review = Review {
+  question: 99,
+  reason: 99,
+  suspects: 99,
+  region: Region { left: 99, top: 99, right: 99, bottom: 99 },
+}
+
+// The caller's arrays, which have room to spare.
+type Output {
+  answers: List<Answer> = List.filled(12, stale_answer),
+  review: List<Review> = List.filled(12, stale_review),
+}
+
+fn Output.read(edit self, layout: Form, image: Image) -> Summary {
+  read_sheet(layout.template(layout.questions()), image, edit @answers, edit @review)
+}
+
+// Returns a word for each question: its letters, or - for blank, * for multiple and ? for doubtful.
+fn Output.text(self) -> Text { @answers[..10].map(word_for).join(" ") }
+
+fn word_for(answer: Answer) -> Text {
+  if answer.status == blank { return "-" }
+  if answer.status == multiple { return "*" }
+  if answer.status == doubtful { return "?" }
+  expect answer.status == answered
+
+  var letters = ""
+  for at, letter in "ABCDE".bytes {
+    if (answer.choices >> at) & 1 == 1 { letters.push(letter) }
+  }
+
+  letters
+}
+
+fn text_of(paper: Paper, scanner: Scanner = Scanner {}) -> Text {
+  var out = Output {}
+  _ = out.read(paper.form, scanner.scan(paper).image())
+  out.text()
+}
+
+// Has one of everything, from a writer whose marks have this darkness.
+fn mixed_sheet(layout: Form, darkness: F64) -> Paper {
+  var paper = Paper.print(layout, 5.0)
+  for question in 0..3 { paper.fill(question, question * 2, darkness) }
+  paper.fill(3, 0, darkness * 0.18)
+  paper.fill(3, 1, darkness)
+  paper.fill(5, 3, darkness * 0.18)
+  paper.fill(6, 1, darkness)
+  paper.fill(6, 3, darkness)
+  paper.fill(7, 2, darkness * 0.42)
+  paper.tick(8, 4, darkness)
+  paper.fill(9, 3, darkness)
+  paper
+}
+
+test "a sheet reads the same straight, crooked, faint and upside down" {
+  scanner = each(
+    Scanner {},
+    Scanner { degrees: 180.0 },
+    Scanner { degrees: -12.0, keystone: 0.02, bow: Point { x: 1.0, y: -1.0 } },
+    Scanner { degrees: 93.0, black: 160.0, shading: 0.25, lid: 10.0 },
+  )
+  expect text_of(mixed_sheet(card, each(0.35, 0.8)), scanner) == "A C E B - - * ? ? D"
+}
+
+test "a multiple-choice question is answered with all of its marks" {
+  expect text_of(mixed_sheet(Form { ..card, kind: :multiple_choice }, 0.6))
+    == "A C E B - - BD ? ? D"
+}
+
+test "flat ovals with no letters are read" {
+  rows = card.rows.map(row => row.map(bubble => Bubble { ..bubble, label: 0 }))
+  ovals = Form { ..card, rows, bubble_width: 5.2, bubble_height: 3.0 }
+  expect text_of(mixed_sheet(ovals, 0.6), Scanner { degrees: 170.0 }) == "A C E B - - * ? ? D"
+}
+
+test "an untouched sheet is all blank, and a blackened one is all multiple" {
+  var paper = Paper.print(card)
+  expect text_of(paper) == "- - - - - - - - - -"
+  for at in 0..50 { paper.fill(at / 5, at % 5, 0.7) }
+  expect text_of(paper) == "* * * * * * * * * *"
+}
+
+test "the review list says what's in doubt, why and where" {
+  var paper = mixed_sheet(card, 0.6)
+  paper.white_out(card.center(4, 0), 3.0)
+  paper.fill(9, 0, 0.95)
+
+  var out = Output {}
+  summary = out.read(card, Scanner { border: 0.0, degrees: 180.0 }.scan(paper).image())
+  expect summary.review_count == 4
+  expect summary.degrees.abs().is_near(180.0, 0.2) and 540 <= summary.mark_darkness <= 660
+  expect out.review[..4].map(item => (item.question, item.reason, item.suspects)) == [
+    (4, output.illegible, 0b00001),
+    (7, output.faint_mark, 0b00100),
+    (8, output.partial_mark, 0b10000),
+    (9, output.uneven_marks, 0b01001),
+  ]
+
+  // Upside down, the last row's bubbles run from (27, 23.5) to (53, 23.5) mm, at 5 pixels to each.
+  Region { left, top, right, bottom } = out.review[3].region
+  expect [left - 117, top - 100, right - 283, bottom - 135].all(error => error.abs() <= 2)
+  expect out.review[4] == stale_review and out.answers[10] == stale_answer
+}
+
+test "a sheet of unknown orientation leaves the output untouched" {
+  var paper = mixed_sheet(card, 0.6), out = Output {}
+  paper.white_out(card.orientation_marks[0], 5.0)
+  expect out.read(card, Scanner {}.scan(paper).image()) fails :orientation_unknown
+  expect out == Output {}
+}
+
+test "the output needs room for every question" {
+  var out = each(Output { answers: [stale_answer] }, Output { review: [stale_review] })
+  expect out.read(card, Scanner {}.scan(Paper.print(card)).image()) fails :output_too_small
+}
+
+test "an image of anything else is refused" (pixels: List<u8>, width: u8) {
+  var out = Output {}
+  height = pixels.size / max(width, 1)
+  expect out.read(card, Image { pixels, width, height, stride: width }) fails :bad_image
+    | :no_corner_marks
+  expect out == Output {}
+}
+
+test "no template makes it panic" (position: Point, size: F64, part: u8) {
+  var layout = copy card
+  match part % 4 {
+    0 => layout.rows[0][0].center = position
+    1 => layout.orientation_marks[0] = position
+    2 => layout.bubble_width = size
+    else => layout.height = size
+  }
+
+  var out = Output {}
+  _ = out.read(layout, Scanner {}.scan(Paper.print(card, 3.0)).image()) catch _ {
+    expect out == Output {}
+    return
+  }
+}
