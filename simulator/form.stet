@@ -20,7 +20,7 @@ pub const choice_pitch = 6.5
 pub const row_pitch = 7.0
 const column_pitch = 45.0
 
-// Has 100 questions, with the choices A to E. examples/read_sheet.c has the same layout.
+// Has 100 questions, with the choices A to E. examples/sample_form.h has the same layout.
 pub fn letter() -> Form { grid(216.0, 280.0, 4, 25) }
 
 // Has 10 questions, and is quick to draw.

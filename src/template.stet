@@ -20,7 +20,7 @@ pub data Question { kind: Kind, bubbles: [Bubble] }
 // Lengths may be in any one unit, such as millimeters. On the upright page, x runs to the right and
 // y runs down.
 pub data Template {
-  // The centers of the four solid corner marks, clockwise from the top left.
+  // The centers of the solid squares in the four corners, clockwise from the top left.
   corners: [Point; 4],
   // The side of a corner mark or an orientation mark.
   mark_size: F64,

@@ -1,0 +1,86 @@
+// Reads scans of a 100-question form, and prints each sheet's answers and its review list.
+//
+//   read_sheet SCAN.pgm...
+//
+// It exits with 0 if every sheet was read, and with 1 if any wasn't.
+#include <inttypes.h>
+#include <stdio.h>
+#include <stdlib.h>
+
+#include "bubbles.h"
+#include "pgm.h"
+#include "sample_form.h"
+
+static void print_letters(uint64_t choices) {
+  for (int choice = 0; choice < CHOICES; choice++) {
+    if (choices >> choice & 1) putchar('A' + choice);
+  }
+}
+
+// Prints 25 to a line, with - for blank, * for multiple and ? for doubtful.
+static void print_answers(const bubbles_Answer *answers) {
+  for (int question = 0; question < QUESTIONS; question++) {
+    if (question % ROWS == 0) printf("%4d:", question + 1);
+    putchar(' ');
+    switch (answers[question].status) {
+      case bubbles_answered: print_letters(answers[question].choices); break;
+      case bubbles_blank: putchar('-'); break;
+      case bubbles_multiple: putchar('*'); break;
+      case bubbles_doubtful: putchar('?'); break;
+    }
+    if (question % ROWS == ROWS - 1) putchar('\n');
+  }
+}
+
+static void print_review(const bubbles_Review *item) {
+  static const char *const reasons[] = {
+      [bubbles_illegible] = "illegible",
+      [bubbles_partial_mark] = "partial mark",
+      [bubbles_faint_mark] = "faint mark",
+      [bubbles_uneven_marks] = "uneven marks",
+  };
+  printf("  review %" PRId64 ": %s at ", item->question + 1, reasons[item->reason]);
+  print_letters(item->suspects);
+  printf(", near pixel (%" PRId64 ", %" PRId64 ")\n", item->region.left, item->region.top);
+}
+
+static bool read_file(const bubbles_Template *form, const char *path) {
+  bubbles_Image image;
+  const char *error = load_pgm(path, &image);
+  if (error) {
+    fprintf(stderr, "%s: %s\n", path, error);
+    return false;
+  }
+
+  bubbles_Answer answers[QUESTIONS];
+  bubbles_Review review[QUESTIONS];
+  bubbles_SummaryOrProblem result =
+      bubbles_read_sheet(form, &image, (bubbles_MutableAnswerSlice){answers, QUESTIONS},
+                         (bubbles_MutableReviewSlice){review, QUESTIONS});
+  free_pgm(&image);
+
+  if (result.kind == bubbles_SummaryOrProblem_failed) {
+    bubbles_Str why = bubbles_describe(&result.failed);
+    fprintf(stderr, "%s: %.*s\n", path, (int)why.size, why.data);
+    return false;
+  }
+
+  printf("%s: turned %.0f degrees\n", path, result.ok.degrees);
+  print_answers(answers);
+  for (int64_t at = 0; at < result.ok.review_count; at++) print_review(&review[at]);
+  return true;
+}
+
+int main(int argc, char **argv) {
+  if (argc < 2) {
+    fputs("usage: read_sheet SCAN.pgm...\n", stderr);
+    return 2;
+  }
+
+  bubbles_Template form = sample_form();
+  int status = 0;
+  for (int at = 1; at < argc; at++) {
+    if (!read_file(&form, argv[at])) status = 1;
+  }
+  return status;
+}

@@ -1,0 +1,45 @@
+#!/bin/sh
+# Builds the library for C, and runs the small caller and the tests in C.
+set -eu
+
+work=$(mktemp -d)
+trap 'rm -rf "$work"' EXIT
+
+stet build --lib c bubbles.stet -o "$work"
+stet build examples/sample_scan.stet -o "$work/sample_scan"
+for source in examples/read_sheet.c test/from_c.c; do
+  cc -O2 -Wall -Wextra -Werror -iquote "$work" -iquote examples "$source" "$work/libbubbles.a" \
+    -pthread -o "$work/$(basename "$source" .c)"
+done
+
+cd "$work"
+cat > expected <<'END'
+scan.pgm: turned -176 degrees
+   1: B D - * ? ? B C D E A B C D E A B C D E A B C D E
+  26: A B C D E A B C D E A B C D E A B C D E A B C D E
+  51: A B C D E A B C D E A B C D E A B C D E A B C D E
+  76: A B C D E A B C D E A B C D E A B C D E A B C D E
+  review 5: faint mark at E
+  review 6: partial mark at C
+END
+
+for dpi in 600 100 200; do
+  ./sample_scan scan.pgm "$dpi"
+  ./read_sheet scan.pgm > printed
+  sed 's/, near pixel.*//' printed | diff expected -
+done
+
+./from_c scan.pgm
+
+# A bad sheet is reported, and doesn't stop the batch.
+./sample_scan coarse.pgm 60
+head -c 1000 scan.pgm > short.pgm
+status=0
+./read_sheet coarse.pgm short.pgm expected scan.pgm > printed 2> errors || status=$?
+test "$status" = 1
+sed 's/, near pixel.*//' printed | diff expected -
+diff - errors <<'END'
+coarse.pgm: the scan's resolution is too low: a bubble needs to be 12 pixels across
+short.pgm: the file is cut short
+expected: not a binary PGM file
+END
