@@ -23,6 +23,8 @@ pub data Scanner {
   border: F64 = 4.0,
   // How much dimmer the lamp is on the right, as a share.
   shading: F64 = 0.0,
+  // How many times each pixel is mixed with its neighbors.
+  blur: Int = 0,
   // The standard deviation of a pixel's gray.
   noise: F64 = 2.0,
   seed: Int = 1,
@@ -43,17 +45,28 @@ pub fn Scanner.scan(self, paper: Paper) -> Scan {
   height =
     ((page_width * sin + page_height * cos + 2.0 * @border) * paper.dots_per_mm).to_int_clamped()
 
-  var scan = Scan { pixels: [], width, height }, rng = random.new(@seed)
+  var scan = Scan { pixels: [], width, height }, grays = List<F64>()
   for y in 0..height {
     for x in 0..width {
       seen = @page_point(paper, scan, Point { x: F64(x) + 0.5, y: F64(y) + 0.5 })
       gray = paper.light_at(seen).map(light => @black + (@white - @black) * light) else @lid
-      lamp = 1.0 - @shading * F64(x) / F64(width)
-      scan.pixels.push(u8((gray * lamp + @noise * rng.normal()).round().to_int_clamped(0, 255)))
+      grays.push(gray * (1.0 - @shading * F64(x) / F64(width)))
     }
   }
 
+  for _ in 0..@blur { grays = smeared(smeared(grays, 1), width) }
+
+  var rng = random.new(@seed)
+  scan.pixels = grays.map(gray => u8((gray + @noise * rng.normal()).round().to_int_clamped(0, 255)))
   scan
+}
+
+// Mixes each gray with the ones that are `step` before and after it.
+fn smeared(grays: [F64], step: Int) -> List<F64> {
+  List.filled_by(grays.size, at => {
+    gray = grays[at]
+    (2.0 * gray + (grays.get(at - step) else gray) + (grays.get(at + step) else gray)) / 4.0
+  })
 }
 
 // Returns the point of the page that a point of the scan shows.

@@ -30,7 +30,7 @@ pub type Verdict =
 
 // Anything lighter than these can be the scanner's noise, or what's left of the print.
 const noise_darkness = 60
-pub const noise_peak = 180
+const noise_peak = 150
 
 // Nothing lighter than this is a mark, and nothing this dark is an erasure, whoever wrote it.
 const lightest_mark = 200
@@ -66,7 +66,10 @@ fn Writer.is_dark_enough(self, darkness: Darkness) -> Bool {
 fn Writer.can_ignore(self, bubble: Measure) -> Bool {
   is_light = bubble.darkness < noise_darkness
     or (bubble.darkness < lightest_mark and bubble.darkness * 100 < @typical * 30)
-  has_no_stroke = bubble.peak < noise_peak or bubble.peak * 100 < @typical * 50
+
+  // A blurred tick can be as light as an erasure, but it isn't as even.
+  peak_percent = if bubble.is_filled() { 50 } else { 25 }
+  has_no_stroke = bubble.peak < noise_peak or bubble.peak * 100 < @typical * peak_percent
   is_light and has_no_stroke
 }
 

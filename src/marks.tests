@@ -61,3 +61,8 @@ test "erasures don't become marks by outnumbering them" {
 test "one blot doesn't put a light writer's whole sheet in doubt" {
   expect writer_of(List.filled(30, Darkness(300)) + [1000]).judge(fill(300)) == :mark
 }
+
+test "a blurred tick isn't a heavy writer's erasure" {
+  expect steady(800).judge(Measure { darkness: 110, peak: 280 }) == :partial
+  expect steady(800).judge(Measure { darkness: 180, peak: 280 }) == :empty
+}

@@ -18,8 +18,18 @@ const inner_radius = 0.6
 // It takes this many bubbles to tell what's printed in them from what's written in one.
 const least_examples = 3
 
+// A peak this dark is more than the same print ever varies by.
+const stroke_peak = 180
+
 // The darkness at each of the sample points, where 1 is that of the corner marks.
 type Picture = List<F64>
+
+// How an unfilled bubble looks.
+type Print {
+  usual: Picture,
+  // As dark as it often gets. The edge of a letter varies with how it falls on the pixels.
+  heavy: Picture,
+}
 
 fn points_within(radius: F64) -> List<Point> {
   var points = List<Point>()
@@ -63,9 +73,9 @@ fn is_covered(sheet: Registration, site: Site) -> Bool {
   absorbed(near, far) >= 0.2 * sheet.contrast
 }
 
-// Returns the picture of a ring with nothing in it, and those of the labels that could be learned.
+// Returns the print of a ring with nothing in it, and those of the labels that could be learned.
 // For any other label only the ring is subtracted, so its letter errs toward a review.
-fn learn_print(sites: [List<Site>], pictures: [List<Picture>]) -> (Picture, Map<u8, Picture>) {
+fn learn_print(sites: [List<Site>], pictures: [List<Picture>]) -> (Print, Map<u8, Print>) {
   var unfilled = List<Picture>(), by_label = Map<u8, List<Picture>>()
   for question, question_sites in sites {
     for choice, site in question_sites {
@@ -76,16 +86,14 @@ fn learn_print(sites: [List<Site>], pictures: [List<Picture>]) -> (Picture, Map<
     }
   }
 
-  var bare_ring = common_part(unfilled) else List.filled(samples.size, 0.0)
+  var bare_ring = Print.learn(unfilled) else Print.exactly(List.filled(samples.size, 0.0))
   for at, point in samples {
-    if point.length() < inner_radius { bare_ring[at] = 0.0 }
+    if point.length() < inner_radius { (bare_ring.usual[at], bare_ring.heavy[at]) = (0.0, 0.0) }
   }
 
-  var lettered = Map<u8, Picture>()
+  var lettered = Map<u8, Print>()
   for label, examples in by_label {
-    if common_part(examples) is some(print) and explains(print, examples) {
-      lettered[label] = print
-    }
+    if Print.learn(examples) is some(print) and are_alike(examples) { lettered[label] = print }
   }
 
   (bare_ring, lettered)
@@ -95,28 +103,38 @@ fn learn_print(sites: [List<Site>], pictures: [List<Picture>]) -> (Picture, Map<
 // would teach us that a printed C is solid.
 fn shows_paper(picture: Picture) -> Bool { quantile(picture, 0.25) < 0.06 }
 
-// Returns the darkness that three quarters of the pictures have at each point.
-fn common_part(pictures: [Picture]) -> Picture? {
-  if pictures.size < least_examples { return none }
-  List.filled_by(samples.size, at => quantile(pictures.map(picture => picture[at]), 0.25))
+fn Print.exactly(picture: Picture) -> Print { Print { usual: picture, heavy: picture } }
+
+fn Print.learn(examples: [Picture]) -> Print? {
+  if examples.size < least_examples { return none }
+
+  // Only the lighter examples are asked how much it varies, since the others may have pencil in
+  // them.
+  usual = quantile_picture(examples, 0.5)
+  light = quantile_picture(examples, 0.2)
+  Print { usual, heavy: List.filled_by(samples.size, at => 2.0 * usual[at] - light[at]) }
 }
 
 // Print is the same each time, and handwriting isn't. So if a student ticked C every time, a stroke
-// is left in many of the Cs after their common part is taken out.
-fn explains(print: Picture, examples: [Picture]) -> Bool {
-  with_strokes = examples.count(picture => subtract(picture, print, true).peak >= marks.noise_peak)
-  with_strokes * 2 < examples.size
+// is left in many of the Cs after the part that three quarters of them share is taken out.
+fn are_alike(examples: [Picture]) -> Bool {
+  shared_part = Print.exactly(quantile_picture(examples, 0.25))
+  strokes = examples.count(picture => subtract(picture, shared_part, true).peak >= stroke_peak)
+  strokes * 2 < examples.size
 }
 
-fn subtract(picture: Picture, print: Picture, is_legible: Bool) -> Measure {
-  pencil =
-    List.filled_by(samples.size, at => picture[at] - print[at]).sorted_by(darkness => -darkness)
+fn quantile_picture(pictures: [Picture], share: F64) -> Picture {
+  List.filled_by(samples.size, at => quantile(pictures.map(picture => picture[at]), share))
+}
 
+fn subtract(picture: Picture, print: Print, is_legible: Bool) -> Measure {
   // Pencil can only darken what the print has left light.
-  room = print.sum(darkness => 1.0 - darkness)
-  darkest = pencil[..samples.size / 10]
+  room = print.usual.sum(darkness => 1.0 - darkness)
+  excess =
+    List.filled_by(samples.size, at => picture[at] - print.heavy[at]).sorted_by(dark => -dark)
+  darkest = excess[..samples.size / 10]
   Measure {
-    darkness: in_thousandths(pencil.sum() / room),
+    darkness: in_thousandths((picture.sum() - print.usual.sum()) / room),
     peak: in_thousandths(darkest.sum() / F64(darkest.size)),
     is_legible,
   }

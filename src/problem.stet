@@ -26,6 +26,6 @@ pub fn Problem.message(self) -> Str {
     :no_corner_marks => "the four corner marks weren't found"
     :orientation_unknown => "it isn't certain which way up the sheet is"
     :rings_misplaced => "the rings aren't where the template says: wrong form, or a damaged sheet"
-    :too_coarse => "the scan's resolution is too low: a bubble needs to be 12 pixels across"
+    :too_coarse => "the scan is too blurred, or has under 12 pixels across a bubble"
   }
 }

@@ -1,6 +1,7 @@
 // Lines a scan up with its template. Every way that the corners could lie is tried, and the sheet
 // is accepted only if the print rules out all but one.
 
+import arrays
 import ./corners
 import ./geometry { Point }
 import ./image { Image, Plane }
@@ -8,6 +9,7 @@ import ./oval { Oval, absorbed }
 import ./problem { Problem }
 import ./ranks { quantile }
 import ./rings
+import ./sharpness
 import ./squares
 import ./template { Template }
 import ./warp { Sighting, Warp }
@@ -21,6 +23,8 @@ pub data Registration {
   contrast: F64,
   // How far the sheet is turned, clockwise, from -180 to 180.
   degrees: F64,
+  // How many pixels a sharp edge is blurred over.
+  edge_width: F64,
   // The bubbles of each question.
   sites: List<List<Site>>,
 }
@@ -32,8 +36,10 @@ const cutoffs = [0.3, 0.5, 0.7, 0.82, 0.92]
 const cells_in_mark = 21.0
 const cells_in_bubble = 16.0
 
-// With fewer pixels across a bubble than this, its ring and its letter blur into a smudge.
+// If a bubble is narrower than this, in pixels or in blurred edges, a tick in it looks like an
+// erasure.
 const least_pixels_in_bubble = 12.0
+const least_edges_in_bubble = 5.5
 
 pub fn register(template: Template, image: Image) -> Registration fails Problem {
   largest_mark = corners.largest_mark(template, image.diagonal())
@@ -83,14 +89,19 @@ fn Registration.lacks_at_most(self, percent: Int) -> Bool {
 }
 
 fn Registration.is_too_coarse(self) -> Bool {
+  least_width = max(least_pixels_in_bubble, least_edges_in_bubble * @edge_width)
   @sites.any(question => question.any(site => {
-    2.0 * min(site.oval.across.length(), site.oval.down.length()) < least_pixels_in_bubble
+    2.0 * min(site.oval.across.length(), site.oval.down.length()) < least_width
   }))
+}
+
+fn place_mark(template: Template, warp: Warp, center: Point) -> Oval {
+  Oval.place(warp, center, template.mark_size, template.mark_size)
 }
 
 // Returns the share of the paper's light that's absorbed where a solid mark should be.
 fn mark_contrast(template: Template, plane: Plane, warp: Warp, center: Point) -> F64 {
-  mark = Oval.place(warp, center, template.mark_size, template.mark_size)
+  mark = place_mark(template, warp, center)
   absorbed(quantile(mark.grays_around(plane, 0.5), 0.75), mark.paper_around(plane, 1.8))
 }
 
@@ -129,7 +140,9 @@ fn fit_rings(template: Template, image: Image, flat: Warp, contrast: F64) -> Reg
     Site { oval, label: bubble.label, has_ring: rings.is_present(plane, oval, contrast) }
   }))
 
-  Registration { plane, contrast, degrees: degrees_turned(template, flat), sites }
+  corner_marks = arrays.map(template.corners, corner => place_mark(template, flat, corner))
+  edge_width = sharpness.edge_width(plane, corner_marks)
+  Registration { plane, contrast, degrees: degrees_turned(template, flat), edge_width, sites }
 }
 
 fn degrees_turned(template: Template, warp: Warp) -> F64 {

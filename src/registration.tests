@@ -81,3 +81,8 @@ test "a sheet is refused if its grid is off by half a row, a row or a column" {
 test "a scan with too few pixels is refused" {
   expect register_as(card, Paper.print(card, 2.4)) fails :too_coarse
 }
+
+test "a scan is refused if it's too blurred to tell a tick from an erasure" {
+  expect register_as(card, Paper.print(card), Scanner { blur: 1 }) succeeds
+  expect register_as(card, Paper.print(card), Scanner { blur: 5, noise: 8.0 }) fails :too_coarse
+}

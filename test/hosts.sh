@@ -39,7 +39,7 @@ status=0
 test "$status" = 1
 sed 's/, near pixel.*//' printed | diff expected -
 diff - errors <<'END'
-coarse.pgm: the scan's resolution is too low: a bubble needs to be 12 pixels across
+coarse.pgm: the scan is too blurred, or has under 12 pixels across a bubble
 short.pgm: the file is cut short
 expected: not a binary PGM file
 END

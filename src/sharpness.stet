@@ -1,0 +1,38 @@
+// Measures how blurred a scan is, by the edges of its corner marks.
+
+import ./geometry { Point }
+import ./image { Plane }
+import ./oval { Oval }
+
+const sides = [
+  Point { x: 1.0, y: 0.0 },
+  Point { x: 0.0, y: 1.0 },
+  Point { x: -1.0, y: 0.0 },
+  Point { x: 0.0, y: -1.0 },
+]
+
+// Returns how many pixels an edge would take to go from black to paper, at its steepest slope. The
+// edges of all the marks are averaged first, since noise would pass for a steep slope.
+pub fn edge_width(plane: Plane, marks: [Oval; 4]) -> F64 {
+  half_side = marks[0].across.length()
+  steps = (half_side / F64(plane.cell_size)).to_int_clamped(1, plane.width + plane.height)
+  profile = List.filled_by(steps + 1, at => total_gray(plane, marks, 0.5 + F64(at) / F64(steps)))
+
+  var steepest = 0.0
+  for at in 0..steps { steepest = max(steepest, profile[at + 1] - profile[at]) }
+  (profile[steps] - profile[0]) / steepest * half_side / F64(steps)
+}
+
+// Adds up three points on each side of each mark. A distance of 1 is on the edge.
+fn total_gray(plane: Plane, marks: [Oval; 4], distance: F64) -> F64 {
+  var total = 0.0
+  for mark in marks {
+    for side in sides {
+      for along in [-0.4, 0.0, 0.4] {
+        total += plane.gray_at(mark.pixel_at(side.times(Point { x: distance, y: along })))
+      }
+    }
+  }
+
+  total
+}
