@@ -13,7 +13,7 @@ pub data Summary {
   review_count: Int,
   // How far the sheet was turned, clockwise, from -180 to 180.
   degrees: F64,
-  // The writer's usual mark, where 1,000 is as dark as the corner marks. It's 0 if there's none.
+  // The writer's usual mark, where 1,000 is the sheet's black. It's 0 if there's none.
   mark_darkness: Darkness,
 }
 

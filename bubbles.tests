@@ -74,6 +74,16 @@ test "a sheet reads the same straight, crooked, faint and upside down" {
   expect text_of(mixed_sheet(card, each(0.35, 0.8)), scanner) == "A C E B - - * ? ? D"
 }
 
+test "a pale form doesn't make erasures look like marks" {
+  var paper = Paper.print(card)
+  paper.fade(0.25)
+  for question in 0..8 { paper.fill(question, 1, 0.8) }
+  paper.fill(0, 3, 0.14)
+  paper.fill(8, 3, 0.14)
+  paper.fill(9, 3, 0.3)
+  expect text_of(paper) == "B B B B B B B B - ?"
+}
+
 test "a multiple-choice question is answered with all of its marks" {
   expect text_of(mixed_sheet(Form { ..card, kind: :multiple_choice }, 0.6))
     == "A C E B - - BD ? ? D"

@@ -151,6 +151,11 @@ pub fn Paper.tick(edit self, question: Int, choice: Int, darkness: F64) {
   @line([start, bottom, end], 0.5, darkness)
 }
 
+// Lightens all that's on the paper so far, as a printer that's short of toner would have.
+pub fn Paper.fade(edit self, remaining: F64) {
+  for edit light in @dots { light = 1.0 - (1.0 - light) * remaining }
+}
+
 // Leaves a circle of bare paper, as a tear or correction fluid does.
 pub fn Paper.white_out(edit self, center: Point, radius: F64) {
   for y in @span(center.y, radius, @dots.size / @columns) {

@@ -47,7 +47,7 @@ pub fn decide(kind: Kind, bubbles: [Measure], writer: Writer) -> Outcome {
     }
   }
 
-  // A bubble that's a fifth as dark as the corner marks is never passed over, and a lighter one is
+  // A bubble that's a fifth as dark as the sheet's black is never passed over, and a lighter one is
   // never chosen.
   claim if result is :blank {
     every bubble in bubbles { bubble.darkness < 200 }

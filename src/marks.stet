@@ -1,6 +1,7 @@
 // Learns how dark one writer's marks are, and judges each bubble against that.
 
-// An amount of pencil, from 0 for bare paper to 1,000 for the black of the corner marks.
+// An amount of pencil, from 0 for bare paper to 1,000 for the sheet's black. That's the corner
+// marks, or the darkest fill if it's darker.
 pub type Darkness = Int where 0 <= it <= 1000
 
 // What's in a bubble once the form's own print has been subtracted.

@@ -21,7 +21,7 @@ const least_examples = 3
 // A peak this dark is more than the same print ever varies by.
 const stroke_peak = 180
 
-// The darkness at each of the sample points, where 1 is that of the corner marks.
+// The darkness at each of the sample points, where 1 is the sheet's black.
 type Picture = List<F64>
 
 // How an unfilled bubble looks.
@@ -45,7 +45,8 @@ fn points_within(radius: F64) -> List<Point> {
 
 // Returns the measures of each question's bubbles.
 pub fn measure(sheet: Registration) -> List<List<Measure>> {
-  pictures = sheet.sites.map(question => question.map(site => picture_of(sheet, site)))
+  black = blackest(sheet)
+  pictures = sheet.sites.map(question => question.map(site => picture_of(sheet, site, black)))
   (bare_ring, lettered) = learn_print(sheet.sites, pictures)
 
   List.filled_by(
@@ -53,16 +54,33 @@ pub fn measure(sheet: Registration) -> List<List<Measure>> {
     question => List.filled_by(sheet.sites[question].size, choice => {
       site = sheet.sites[question][choice]
       print = lettered.get(site.label) else bare_ring
-      subtract(pictures[question][choice], print, site.has_ring and not is_covered(sheet, site))
+      subtract(pictures[question][choice], print, is_legible(sheet, site))
     }),
   )
 }
 
-fn picture_of(sheet: Registration, site: Site) -> Picture {
+// Returns the share of light that's absorbed by the corner marks, or by the darkest fill if that's
+// more. On a form that was printed pale, an erasure would otherwise count as dark.
+fn blackest(sheet: Registration) -> F64 {
+  var black = sheet.contrast
+  for question in sheet.sites {
+    for site in question {
+      if is_legible(sheet, site) {
+        black = max(black, quantile(picture_of(sheet, site, 1.0), 0.25))
+      }
+    }
+  }
+
+  black
+}
+
+fn picture_of(sheet: Registration, site: Site, black: F64) -> Picture {
   paper = site.oval.paper_around(sheet.plane, paper_radius)
-  samples.map(point => {
-    absorbed(sheet.plane.gray_at(site.oval.pixel_at(point)), paper) / sheet.contrast
-  })
+  samples.map(point => absorbed(sheet.plane.gray_at(site.oval.pixel_at(point)), paper) / black)
+}
+
+fn is_legible(sheet: Registration, site: Site) -> Bool {
+  site.has_ring and not is_covered(sheet, site)
 }
 
 // Whether a blot or a wild fill covers the paper that the bubble is compared with, which would make
@@ -140,5 +158,5 @@ fn subtract(picture: Picture, print: Print, is_legible: Bool) -> Measure {
   }
 }
 
-// Noise can take a measure below bare paper, and a pen can be blacker than the corner marks.
+// Noise can take a measure below bare paper, or above the sheet's black.
 fn in_thousandths(darkness: F64) -> Darkness { (darkness * 1000.0).round().to_int_clamped(0, 1000) }
