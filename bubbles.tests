@@ -95,6 +95,60 @@ test "flat ovals with no letters are read" {
   expect text_of(mixed_sheet(ovals, 0.6), Scanner { degrees: 170.0 }) == "A C E B - - * ? ? D"
 }
 
+test "bubbles that nearly touch are read" {
+  middle = card.center(0, 0)
+  rows = card.rows.map(row => row.map(bubble => {
+    offset = bubble.center.minus(middle)
+    Bubble { ..bubble, center: middle.plus(Point { x: offset.x * 0.82, y: offset.y * 0.76 }) }
+  }))
+
+  scanner = Scanner { degrees: 183.0, bow: Point { x: 0.7, y: 1.0 } }
+  expect text_of(mixed_sheet(Form { ..card, rows }, 0.6), scanner) == "A C E B - - * ? ? D"
+}
+
+test "rows that are printed on a tint are read" {
+  var paper = mixed_sheet(card, 0.6)
+  for row in 0..10 by 2 {
+    paper.line([card.center(row, 0), card.center(row, 4)], 7.0, 0.12)
+  }
+
+  expect text_of(paper) == "A C E B - - * ? ? D"
+}
+
+test "the template's sizes may be a little off" {
+  scale = each(0.9, 0.92, 0.95, 1.08, 1.1)
+  layout = Form { ..card, bubble_width: 4.6 * scale, bubble_height: 4.6 * scale }
+  var out = Output {}
+  _ = out.read(layout, Scanner {}.scan(mixed_sheet(card, 0.6)).image())
+  expect out.text() == "A C E B - - * ? ? D"
+}
+
+test "a card that's a third as wide as the scanner's bed is read" {
+  scanner = Scanner { degrees: 20.0, border: 60.0, lid: each(0.0, 255.0) }
+  expect text_of(mixed_sheet(card, 0.6), scanner) == "A C E B - - * ? ? D"
+}
+
+test "a zigzag is a mark if it covers the bubble, and doubtful if it's sparse" {
+  var paper = mixed_sheet(card, 0.6)
+  for (question, strokes) in [(4, 10), (5, 3)] {
+    zigzag = List.filled_by(strokes + 1, at => card.center(question, 0).plus(Point {
+      x: if at % 2 == 0 { -1.9 } else { 1.9 },
+      y: 3.8 * F64(at) / F64(strokes) - 1.9,
+    }))
+
+    paper.line(zigzag, 0.5, 0.7)
+  }
+
+  expect text_of(paper) == "A C E B A ? * ? ? D"
+}
+
+test "a scanner's streak through some bubbles sends them for review" {
+  var paper = Paper.print(card)
+  for question in 0..10 { paper.fill(question, 0, 0.6) }
+  paper.line([card.center(0, 3), card.center(2, 3)], 0.6, 0.9)
+  expect text_of(paper) == "? ? ? A A A A A A A"
+}
+
 test "an untouched sheet is all blank, and a blackened one is all multiple" {
   var paper = Paper.print(card)
   expect text_of(paper) == "- - - - - - - - - -"

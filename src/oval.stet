@@ -25,11 +25,18 @@ pub fn Oval.place(warp: Warp, center: Point, width: F64, height: F64) -> Oval {
   }
 }
 
+// Returns how many pixels it is across, the shorter way.
+pub fn Oval.width(self) -> F64 { 2.0 * min(@across.length(), @down.length()) }
+
 pub fn Oval.pixel_at(self, point: Point) -> Point {
   @center.plus(@across.scaled(point.x)).plus(@down.scaled(point.y))
 }
 
 pub fn Oval.moved(self, offset: Point) -> Oval { Oval { ..self, center: @pixel_at(offset) } }
+
+pub fn Oval.scaled(self, factor: F64) -> Oval {
+  Oval { center: @center, across: @across.scaled(factor), down: @down.scaled(factor) }
+}
 
 // Returns the grays at even steps around a circle.
 pub fn Oval.grays_around(self, plane: Plane, radius: F64) -> List<F64> {

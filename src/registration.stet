@@ -90,9 +90,7 @@ fn Registration.lacks_at_most(self, percent: Int) -> Bool {
 
 fn Registration.is_too_coarse(self) -> Bool {
   least_width = max(least_pixels_in_bubble, least_edges_in_bubble * @edge_width)
-  @sites.any(question => question.any(site => {
-    2.0 * min(site.oval.across.length(), site.oval.down.length()) < least_width
-  }))
+  @sites.any(question => question.any(site => site.oval.width() < least_width))
 }
 
 fn place_mark(template: Template, warp: Warp, center: Point) -> Oval {
@@ -117,10 +115,9 @@ fn shows_orientation_marks(template: Template, plane: Plane, warp: Warp, contras
 
 // Bends the warp to the rings that are found near their places, and then looks for each again.
 fn fit_rings(template: Template, image: Image, flat: Warp, contrast: F64) -> Registration? {
-  (width, height) = (template.bubble_width, template.bubble_height)
-  top_left = Oval.place(flat, template.corners[0], width, height)
-  pixels_in_bubble = 2.0 * min(top_left.across.length(), top_left.down.length())
-  plane = image.shrink(pixels_in_bubble / cells_in_bubble)
+  plane = image.shrink(place_bubble(template, flat, template.corners[0]).width() / cells_in_bubble)
+  scale = rings.best_scale(plane, some_bubbles(template, flat))
+  (width, height) = (template.bubble_width * scale, template.bubble_height * scale)
 
   var sightings = List<Sighting>()
   for question in template.questions {
@@ -143,6 +140,17 @@ fn fit_rings(template: Template, image: Image, flat: Warp, contrast: F64) -> Reg
   corner_marks = arrays.map(template.corners, corner => place_mark(template, flat, corner))
   edge_width = sharpness.edge_width(plane, corner_marks)
   Registration { plane, contrast, degrees: degrees_turned(template, flat), edge_width, sites }
+}
+
+fn place_bubble(template: Template, warp: Warp, center: Point) -> Oval {
+  Oval.place(warp, center, template.bubble_width, template.bubble_height)
+}
+
+// Returns 16 bubbles from all over the form, or all of them if it has fewer.
+fn some_bubbles(template: Template, warp: Warp) -> List<Oval> {
+  centers = template.questions.flat_map(question => question.bubbles.map(bubble => bubble.center))
+  count = min(centers.size, 16)
+  List.filled_by(count, at => place_bubble(template, warp, centers[at * centers.size / count]))
 }
 
 fn degrees_turned(template: Template, warp: Warp) -> F64 {

@@ -34,9 +34,21 @@ fn circle_on_grid(radius: F64) -> List<(Int, Int)> {
   points
 }
 
-// Returns the offset at which a circle is darkest, compared with the paper just outside it. That
-// finds a filled bubble too. If nothing is there, the offset is arbitrary.
-pub fn best_offset(plane: Plane, expected: Oval, search: Search) -> Point {
+// Returns the factor by which the printed rings are larger than these. A template that was made
+// with a ruler is a little off, and a circle of the wrong size would settle against one side of its
+// ring.
+pub fn best_scale(plane: Plane, expected: [Oval]) -> F64 {
+  scales = [1.0, 0.96, 1.04, 0.92, 1.08, 0.88, 1.12]
+  totals = scales.map(scale => expected.sum(ring => {
+    scores_around(plane, ring.scaled(scale), :wide).max() else panic("a search has some places")
+  }))
+
+  scales[totals.find_max_by(total => total) else panic("there are some scales")]
+}
+
+// Returns how much darker a circle is than the paper just outside it, for each place that it could
+// be, row by row. That finds a filled bubble too.
+fn scores_around(plane: Plane, expected: Oval, search: Search) -> List<F64> {
   half = search.reach + margin
   side = 2 * half + 1
   var patch = List<F64>()
@@ -44,12 +56,17 @@ pub fn best_offset(plane: Plane, expected: Oval, search: Search) -> Point {
     for x in -half..=half { patch.push(plane.gray_at(expected.pixel_at(in_radii(x, y)))) }
   }
 
-  count = 2 * search.reach + 1
   rings = circle_means(patch, side, ring_steps)
   papers = circle_means(patch, side, paper_steps)
-  scores = List.filled_by(rings.size, at => papers[at] - rings[at])
-  best = scores.find_max_by(score => score) else panic("a search has at least one place")
+  List.filled_by(rings.size, at => papers[at] - rings[at])
+}
 
+// Returns the offset at which the ring fits best. If no ring is there, it's arbitrary.
+pub fn best_offset(plane: Plane, expected: Oval, search: Search) -> Point {
+  scores = scores_around(plane, expected, search)
+  best = scores.find_max_by(score => score) else panic("a search has some places")
+
+  count = 2 * search.reach + 1
   (x, y) = (best % count, best / count)
   var between = origin
   if 0 < x < count - 1 {
@@ -92,7 +109,7 @@ fn summit(before: F64, best: F64, after: F64) -> F64 {
 pub fn is_present(plane: Plane, ring: Oval, contrast: F64) -> Bool {
   if not ring.is_within(plane) { return false }
 
-  // Two circles allow for a ring that's a little larger or smaller than the template says.
+  // Two circles allow for a ring that's thin, or a little out of true.
   inner = ring.grays_around(plane, 0.95)
   outer = ring.grays_around(plane, 1.05)
   darkest = List.filled_by(inner.size, at => min(inner[at], outer[at]))
