@@ -213,3 +213,14 @@ test "no template makes it panic" (position: Point, size: F64, part: u8) {
     return
   }
 }
+
+test "a question with 64 choices is read" {
+  row = List.filled_by(64, at => Bubble {
+    center: Point { x: 20.0 + 6.0 * F64(at % 8), y: 30.0 + 6.0 * F64(at / 8) },
+  })
+
+  var paper = Paper.print(Form { ..card, rows: [row] }), out = Output {}
+  paper.fill(0, 63, 0.6)
+  _ = out.read(paper.form, Scanner { degrees: 180.0 }.scan(paper).image())
+  expect out.answers[0] == Answer { status: answered, choices: 1 << 63 }
+}

@@ -42,6 +42,8 @@ const least_pixels_in_bubble = 12.0
 const least_edges_in_bubble = 5.5
 
 pub fn register(template: Template, image: Image) -> Registration fails Problem {
+  claim if succeeds { accept returned _ }
+
   largest_mark = corners.largest_mark(template, image.diagonal())
   overview = image.shrink(largest_mark / cells_in_mark)
 
