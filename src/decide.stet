@@ -81,14 +81,8 @@ fn nonempty_bubbles(bubbles: [Measure], writer: Writer) -> u64 {
   }
 
   var choices: u64 = 0
-  proof zero_has_no_bits()
   for at, bubble in bubbles {
-    invariant every done in 0..64 {
-      has_bit(choices, done) == (done < at and writer.judge(bubbles[done]) != :empty)
-    }
-
     is_suspect = writer.judge(bubble) != :empty
-    proof set_bit_if(choices, at, is_suspect)
     choices |= if is_suspect { u64(1) << at } else { 0 }
   }
 

@@ -80,6 +80,7 @@ pub fn fill_in(
 
   var count = 0
   for question, reading in readings {
+    // The list is right for the questions that are done, and has room for this one.
     invariant count <= question and lists_the_doubtful(review[..count], answers[..question])
 
     answers[question] = answer_for(reading, writer)
