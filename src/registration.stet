@@ -1,7 +1,6 @@
 // Lines a scan up with its template. Every way that the corners could lie is tried, and the sheet
 // is accepted only if the print rules out all but one.
 
-import arrays
 import ./corners
 import ./geometry { Point }
 import ./image { Image, Plane }
@@ -139,7 +138,7 @@ fn fit_rings(template: Template, image: Image, flat: Warp, contrast: F64) -> Reg
     Site { oval, label: bubble.label, has_ring: rings.is_present(plane, oval, contrast) }
   }))
 
-  corner_marks = arrays.map(template.corners, corner => place_mark(template, flat, corner))
+  corner_marks = template.corners.map(corner => place_mark(template, flat, corner))
   edge_width = sharpness.edge_width(plane, corner_marks)
   Registration { plane, contrast, degrees: degrees_turned(template, flat), edge_width, sites }
 }

@@ -13,7 +13,7 @@ const sides = [
 
 // Returns how many pixels an edge would take to go from black to paper, at its steepest slope. The
 // edges of all the marks are averaged first, since noise would pass for a steep slope.
-pub fn edge_width(plane: Plane, marks: [Oval; 4]) -> F64 {
+pub fn edge_width(plane: Plane, marks: [Oval]) -> F64 {
   half_side = marks[0].across.length()
   steps = (half_side / F64(plane.cell_size)).to_int_clamped(1, plane.width + plane.height)
   profile = List.filled_by(steps + 1, at => total_gray(plane, marks, 0.5 + F64(at) / F64(steps)))
@@ -24,7 +24,7 @@ pub fn edge_width(plane: Plane, marks: [Oval; 4]) -> F64 {
 }
 
 // Adds up three points on each side of each mark. A distance of 1 is on the edge.
-fn total_gray(plane: Plane, marks: [Oval; 4], distance: F64) -> F64 {
+fn total_gray(plane: Plane, marks: [Oval], distance: F64) -> F64 {
   var total = 0.0
   for mark in marks {
     for side in sides {

@@ -1,4 +1,3 @@
-import arrays
 import /simulator/form
 
 const corners = form.letter().corners()
@@ -8,7 +7,8 @@ fn tilted(point: Point) -> Point {
 }
 
 fn flat_warp() -> Warp {
-  Warp.from_corners(corners, arrays.map(corners, tilted)) else panic("the corners are apart")
+  seen = [tilted(corners[0]), tilted(corners[1]), tilted(corners[2]), tilted(corners[3])]
+  Warp.from_corners(corners, seen) else panic("the corners are apart")
 }
 
 fn slip(point: Point) -> Point {
