@@ -1,5 +1,6 @@
 import ./simulator/form { Form }
 import ./simulator/paper { Paper }
+import ./simulator/results { Results }
 import ./simulator/scanner { Scanner }
 import ./src/geometry { Point }
 import ./src/output { answered, blank, doubtful, multiple }
@@ -223,4 +224,63 @@ test "a question with 64 choices is read" {
   paper.fill(0, 63, 0.6)
   _ = out.read(paper.form, Scanner { degrees: 180.0 }.scan(paper).image())
   expect out.answers[0] == Answer { status: answered, choices: 1 << 63 }
+}
+
+// Draws a form to be scanned at 200 dpi.
+fn printed(layout: Form, ink: F64 = 0.7, letter_line: F64 = 0.25) -> Paper {
+  Paper.print(layout, 200.0 / 25.4, ink, letter_line: letter_line)
+}
+
+const askew = Scanner { degrees: 1.5 }
+
+fn count_kept(paper: Paper, choices: [Int], scanner: Scanner = askew) -> Int {
+  results = Results.read(paper, scanner)
+  var kept = 0
+  for question, choice in choices {
+    if results.keeps(question, choice) { kept += 1 }
+  }
+
+  kept
+}
+
+const all_c = List.filled(100, 2)
+
+test "a small gray fill in every C is kept, even in a faint scan that's upside down" {
+  var paper = printed(form.letter())
+  for question in 0..100 { paper.dot(question, 2, 2.8, 0.35) }
+  scanner = each(askew, Scanner { degrees: 181.0, black: 120.0, white: 245.0 })
+  expect count_kept(paper, all_c, scanner) == 100
+}
+
+test "a light tick in every C is kept" {
+  var paper = printed(form.letter())
+  for question in 0..100 { paper.neat_tick(question, 2, 0.35) }
+  expect count_kept(paper, all_c) == 100
+}
+
+test "a dark dot in every C is kept" {
+  var paper = printed(form.letter())
+  for question in 0..100 { paper.dot(question, 2, 2.1, 0.6) }
+  expect count_kept(paper, all_c) == 100
+}
+
+test "small fills are kept on a true-or-false quiz that's nearly all B" {
+  var paper = printed(form.grid(80.0, 180.0, 1, 20).with_choices(2))
+  choices = List.filled(18, 1) + [0, 0]
+  for question, choice in choices { paper.dot(question, choice, 2.3, 0.35) }
+  expect count_kept(paper, choices) == 20
+}
+
+test "an untouched form is all blank, even with bold black letters" {
+  (ink, letter_line) = each((0.7, 0.25), (0.95, 0.4))
+  results = Results.read(printed(form.letter(), ink, letter_line), askew)
+  expect results.count(blank) == 100 and results.review.is_empty()
+}
+
+test "a full fill in every C is answered" {
+  var paper = printed(form.letter())
+  for question in 0..100 { paper.dot(question, 2, 4.6, 0.6) }
+  results = Results.read(paper, askew)
+  expect results.answers == List.filled(100, Answer { status: answered, choices: 0b00100 })
+  expect results.review.is_empty()
 }

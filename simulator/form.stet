@@ -44,6 +44,11 @@ pub fn grid(width: F64, height: F64, columns: Size, rows: Size) -> Form {
   }
 }
 
+// Keeps the first few choices of each question.
+pub fn Form.with_choices(self, count: Size) -> Form {
+  Form { ..self, rows: @rows.map(row => copy row[..count]) }
+}
+
 pub fn Form.corners(self) -> [Point; 4] {
   [
     Point { x: margin, y: margin },

@@ -15,12 +15,14 @@ pub type Paper {
   rng: Rng,
 }
 
-// Returns the form with nothing marked. `ink` is the darkness of its rings and letters.
+// Returns the form with nothing marked. `ink` is the darkness of its rings and letters, and
+// `letter_line` is the width of a letter's lines.
 pub fn Paper.print(
   take form: Form,
   dots_per_mm: F64 = 4.0,
   ink: F64 = 0.6,
   seed: Int = 1,
+  letter_line: F64 = 0.25,
 ) -> Paper {
   columns = (form.width * dots_per_mm).to_int_clamped()
   dots = List.filled(columns * (form.height * dots_per_mm).to_int_clamped(), 1.0)
@@ -30,7 +32,8 @@ pub fn Paper.print(
   for row in form.rows {
     for bubble in row {
       paper.ring(bubble.center, ink)
-      paper.line(glyph(bubble.label).map(((x, y)) => Point { x, y }.plus(bubble.center)), 0.25, ink)
+      letter = glyph(bubble.label).map(((x, y)) => Point { x, y }.plus(bubble.center))
+      paper.line(letter, letter_line, ink)
     }
   }
 
@@ -149,6 +152,21 @@ pub fn Paper.tick(edit self, question: Int, choice: Int, darkness: F64) {
   bottom = @near(center.plus(Point { x: -0.3, y: 1.2 }), 0.5)
   end = @near(center.plus(Point { x: 1.8, y: -1.8 }), 0.5)
   @line([start, bottom, end], 0.5, darkness)
+}
+
+// A careful writer's round mark. It's nearly the same each time.
+pub fn Paper.dot(edit self, question: Int, choice: Int, width: F64, darkness: F64) {
+  center = @near(@form.center(question, choice), 0.15)
+  @disc(center, width / 2.0, darkness * (1.0 + @jitter(0.1)))
+}
+
+// A careful writer's tick, from a sharp pencil.
+pub fn Paper.neat_tick(edit self, question: Int, choice: Int, darkness: F64) {
+  center = @form.center(question, choice)
+  start = @near(center.plus(Point { x: -1.4, y: 0.0 }), 0.3)
+  bottom = @near(center.plus(Point { x: -0.3, y: 1.4 }), 0.3)
+  end = @near(center.plus(Point { x: 2.1, y: -2.1 }), 0.3)
+  @line([start, bottom, end], 0.35, darkness * (1.0 + @jitter(0.1)))
 }
 
 // Lightens all that's on the paper so far, as a printer that's short of toner would have.

@@ -1,0 +1,28 @@
+// What the library makes of a simulated sheet.
+
+import ./paper { Paper }
+import ./scanner { Scanner }
+import /bubbles
+import /src/output { Answer, Region, Review }
+
+pub data Results { answers: List<Answer>, review: List<Review> }
+
+pub fn Results.read(paper: Paper, scanner: Scanner) -> Results {
+  count = paper.form.rows.size
+  nowhere = Region { left: 0, top: 0, right: 0, bottom: 0 }
+  var answers = List.filled(count, Answer { status: 0, choices: 0 })
+  var review = List.filled(count, Review { question: 0, reason: 0, suspects: 0, region: nowhere })
+  template = paper.form.template(paper.form.questions())
+  summary = bubbles.read_sheet(template, scanner.scan(paper).image(), edit answers, edit review)
+  review.truncate(summary.review_count)
+  Results { answers, review }
+}
+
+// Whether the question is answered with just this choice, or is up for review with it as a suspect.
+pub fn Results.keeps(self, question: Int, choice: Int) -> Bool {
+  bit = u64(1) << choice
+  @answers[question].choices == bit
+    or @review.any(item => item.question == question and item.suspects & bit != 0)
+}
+
+pub fn Results.count(self, status: u8) -> Int { @answers.count(answer => answer.status == status) }
