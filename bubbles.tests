@@ -284,3 +284,38 @@ test "a full fill in every C is answered" {
   expect results.answers == List.filled(100, Answer { status: answered, choices: 0b00100 })
   expect results.review.is_empty()
 }
+
+test "a solid symbol that's printed in every C goes for review, and is never answered" {
+  var paper = printed(card)
+  width = each(2.1, 2.5, 3.0)
+  for question in 0..10 { paper.disc(card.center(question, 2), width / 2.0, 0.7) }
+  expect text_of(paper) == "? ? ? ? ? ? ? ? ? ?"
+}
+
+test "the smallest and lightest patch that README.md gives is kept, with no variation to help" {
+  var paper = printed(card)
+  choice = each(0..5)
+  for question in 0..10 { paper.disc(card.center(question, choice), 1.15, 0.2) }
+  expect count_kept(paper, List.filled(10, choice)) == 10
+}
+
+test "a few dots in one letter don't put its other bubbles in doubt" {
+  var paper = printed(card)
+  for question in 0..4 { paper.dot(question, 2, 2.8, 0.6) }
+  for question in 4..10 { paper.fill(question, 0, 0.6) }
+  expect text_of(paper) == "? ? ? ? A A A A A A"
+}
+
+test "light ticks are kept in any letter, even a bold one" {
+  var paper = each(printed(card), printed(card, 0.95, 0.4))
+  choice = each(0..5)
+  for question in 0..10 { paper.neat_tick(question, choice, 0.35) }
+  expect count_kept(paper, List.filled(10, choice)) == 10
+}
+
+test "a light tick and faint smudges don't put their letter's other bubbles in doubt" {
+  var paper = printed(card)
+  paper.neat_tick(0, 2, 0.35)
+  for question in 1..5 { paper.fill(question, 2, 0.04) }
+  expect text_of(paper) == "? - - - - - - - - -"
+}

@@ -13,6 +13,8 @@ pub data Measure {
   // False if the ring is missing or the paper around it is covered, so that the numbers mean
   // little.
   is_legible: Bool = true,
+  // True if the bubble's letter couldn't be subtracted, and might be all that's there.
+  may_be_print: Bool = false,
 }
 
 pub data Writer {
@@ -26,7 +28,7 @@ pub type Verdict =
   | empty  // It's untouched, or was erased.
   | mark
   | faint    // It's too dark for an erasure, and too light for a mark.
-  | partial  // It has a tick, a cross, a dot or a stray line.
+  | partial  // It has a tick, a cross, a dot or a stray line, or what may be print.
   | illegible
 
 // Anything lighter than these can be the scanner's noise, or what's left of the print.
@@ -42,7 +44,7 @@ fn Measure.is_filled(self) -> Bool { @darkness * 100 >= @peak * 55 }
 // Returns the darkness of a question's likeliest mark, or none if it has nothing like one.
 pub fn darkest_fill(bubbles: [Measure]) -> Darkness? {
   bubbles
-    .filter(bubble => bubble.is_legible and bubble.is_filled())
+    .filter(bubble => bubble.is_legible and bubble.is_filled() and not bubble.may_be_print)
     .map(bubble => bubble.darkness)
     .filter(darkness => darkness >= noise_darkness)
     .max()
@@ -77,7 +79,7 @@ fn Writer.can_ignore(self, bubble: Measure) -> Bool {
 pub fn Writer.judge(self, bubble: Measure) -> Verdict {
   if not bubble.is_legible { return :illegible }
   if @can_ignore(bubble) { return :empty }
-  if not bubble.is_filled() { return :partial }
+  if bubble.may_be_print or not bubble.is_filled() { return :partial }
   if @is_dark_enough(bubble.darkness) { :mark } else { :faint }
 }
 

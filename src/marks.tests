@@ -66,3 +66,9 @@ test "a blurred tick isn't a heavy writer's erasure" {
   expect steady(800).judge(Measure { darkness: 110, peak: 280 }) == :partial
   expect steady(800).judge(Measure { darkness: 180, peak: 280 }) == :empty
 }
+
+test "what may be print is no mark, and teaches nothing about the writer" {
+  symbol = Measure { ..fill(600), may_be_print: true }
+  expect steady(600).judge(symbol) == :partial
+  expect darkest_fill([symbol]) is none
+}

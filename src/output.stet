@@ -111,6 +111,11 @@ fn answer_for(reading: Reading, writer: Writer) -> Answer {
     }
   }
 
+  // What may be the form's own print is never an answer.
+  claim every at, bubble in reading.bubbles {
+    if bubble.may_be_print { not has_bit(result.choices, at) }
+  }
+
   match decide.decide(reading.kind, reading.bubbles, writer) {
     :answered(choices) => Answer { status: answered, choices }
     :blank => Answer { status: blank, choices: 0 }

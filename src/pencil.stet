@@ -1,5 +1,8 @@
 // Measures the pencil in each bubble. What's printed there is learned from the sheet's own unfilled
 // bubbles, so it has this scan's blur and this printer's ink, and is then subtracted.
+//
+// A student may mark the same letter every time, so what its bubbles share isn't always print. It's
+// believed only if it looks like print: thin lines that are the same in each bubble.
 
 import ./geometry { Point }
 import ./marks { Darkness, Measure }
@@ -10,16 +13,38 @@ import ./rings { paper_radius }
 
 // The points at which a bubble is sampled, in radii. They stop just short of the ring's line, but
 // its blur reaches the outer ones.
-const samples = points_within(0.85)
+const samples = points_within(0.85, steps)
+const steps = 7
 
 // The ring's blur doesn't reach this far in.
 const inner_radius = 0.6
+
+// The middle of a bubble, with points so close that some fall in the gaps of a bold letter.
+const close_samples = points_within(inner_radius, 2 * steps)
+
+// No printed letter has a solid patch this large and this dark.
+const patch_radius = 0.43
+const patch_darkness = 0.15
+
+// The close samples that are in a patch, for each place that it could be.
+const patches: List<List<Int>> = close_samples
+  .filter(center => center.length() + patch_radius <= inner_radius)
+  .map(center => indexes_near(close_samples, center, patch_radius))
 
 // It takes this many bubbles to tell what's printed in them from what's written in one.
 const least_examples = 3
 
 // A peak this dark is more than the same print ever varies by.
 const stroke_peak = 180
+
+// From bubble to bubble, print may vary by a tenth of its own darkness and a little more. Light
+// ticks vary by about twice that little more.
+const ink_variation = 0.1
+const print_variation = 0.012
+
+// For each sample, itself and those that surround it.
+const neighbors: List<List<Int>> =
+  samples.map(point => indexes_near(samples, point, 1.5 / F64(steps)))
 
 // The darkness at each of the sample points, where 1 is the sheet's black.
 type Picture = List<F64>
@@ -31,11 +56,15 @@ type Print {
   heavy: Picture,
 }
 
-fn points_within(radius: F64) -> List<Point> {
+// A bubble that may show what's printed in it, at the samples and at the close samples.
+type Example { picture: Picture, close_up: Picture }
+
+// The points are on a grid that has `per_radius` steps from a bubble's center to its ring.
+fn points_within(radius: F64, per_radius: Int) -> List<Point> {
   var points = List<Point>()
-  for y in -7..=7 {
-    for x in -7..=7 {
-      point = Point { x: F64(x) / 7.0, y: F64(y) / 7.0 }
+  for y in -per_radius..=per_radius {
+    for x in -per_radius..=per_radius {
+      point = Point { x: F64(x) / F64(per_radius), y: F64(y) / F64(per_radius) }
       if point.length() <= radius { points.push(point) }
     }
   }
@@ -43,18 +72,26 @@ fn points_within(radius: F64) -> List<Point> {
   points
 }
 
+fn indexes_near(points: [Point], center: Point, reach: F64) -> List<Int> {
+  List.filled_by(points.size, at => at).filter(at => points[at].distance(center) <= reach)
+}
+
 // Returns the measures of each question's bubbles.
 pub fn measure(sheet: Registration) -> List<List<Measure>> {
   black = blackest(sheet)
   pictures = sheet.sites.map(question => question.map(site => picture_of(sheet, site, black)))
-  (bare_ring, lettered) = learn_print(sheet.sites, pictures)
+  (bare_ring, lettered) = learn_print(sheet, pictures, black)
 
   List.filled_by(
     sheet.sites.size,
     question => List.filled_by(sheet.sites[question].size, choice => {
       site = sheet.sites[question][choice]
+      picture = pictures[question][choice]
       print = lettered.get(site.label) else bare_ring
-      subtract(pictures[question][choice], print, is_legible(sheet, site))
+      Measure {
+        ..subtract(picture, print, is_legible(sheet, site)),
+        may_be_print: site.label != 0 and not lettered.has(site.label) and shows_paper(picture),
+      }
     }),
   )
 }
@@ -74,9 +111,9 @@ fn blackest(sheet: Registration) -> F64 {
   black
 }
 
-fn picture_of(sheet: Registration, site: Site, black: F64) -> Picture {
+fn picture_of(sheet: Registration, site: Site, black: F64, points: [Point] = samples) -> Picture {
   paper = site.oval.paper_around(sheet.plane, paper_radius)
-  samples.map(point => absorbed(sheet.plane.gray_at(site.oval.pixel_at(point)), paper) / black)
+  points.map(point => absorbed(sheet.plane.gray_at(site.oval.pixel_at(point)), paper) / black)
 }
 
 fn is_legible(sheet: Registration, site: Site) -> Bool {
@@ -93,14 +130,20 @@ fn is_covered(sheet: Registration, site: Site) -> Bool {
 
 // Returns the print of a ring with nothing in it, and those of the labels that could be learned.
 // For any other label only the ring is subtracted, so its letter errs toward a review.
-fn learn_print(sites: [List<Site>], pictures: [List<Picture>]) -> (Print, Map<u8, Print>) {
-  var unfilled = List<Picture>(), by_label = Map<u8, List<Picture>>()
-  for question, question_sites in sites {
+fn learn_print(
+  sheet: Registration,
+  pictures: [List<Picture>],
+  black: F64,
+) -> (Print, Map<u8, Print>) {
+  var unfilled = List<Picture>(), by_label = Map<u8, List<Example>>()
+  for question, question_sites in sheet.sites {
     for choice, site in question_sites {
       picture = pictures[question][choice]
       if not (site.has_ring and shows_paper(picture)) { continue }
       unfilled.push(picture)
-      if site.label != 0 { by_label.get_or_insert(site.label, []).push(picture) }
+      if site.label == 0 { continue }
+      close_up = picture_of(sheet, site, black, close_samples)
+      by_label.get_or_insert(site.label, []).push(Example { picture, close_up })
     }
   }
 
@@ -111,10 +154,74 @@ fn learn_print(sites: [List<Site>], pictures: [List<Picture>]) -> (Print, Map<u8
 
   var lettered = Map<u8, Print>()
   for label, examples in by_label {
-    if Print.learn(examples) is some(print) and are_alike(examples) { lettered[label] = print }
+    if learn_letter(examples) is some(print) { lettered[label] = print }
   }
 
   (bare_ring, lettered)
+}
+
+// Returns none if the examples don't settle what's printed in them.
+fn learn_letter(examples: [Example]) -> Print? {
+  unmarked = without_strokes(examples)
+  if unmarked.size * 2 <= examples.size or not are_alike(pictures_of(unmarked)) { return none }
+  if has_solid_patch(unmarked) { return none }
+
+  // A rare stroke is outvoted, but more would darken the print until it hid the lighter ones.
+  has_few_strokes = examples.size - unmarked.size <= max(1, examples.size / 10)
+  Print.learn(pictures_of(if has_few_strokes { examples } else { unmarked }))
+}
+
+fn pictures_of(examples: [Example]) -> List<Picture> { examples.map(example => example.picture) }
+
+// Leaves out the examples that have a stroke beyond the part that three quarters of them share. A
+// printed line may be half as dark again as that, if it falls squarely on the pixels.
+fn without_strokes(examples: [Example]) -> List<Example> {
+  shared_part = quantile_picture(pictures_of(examples), 0.25)
+  allowed = Print.exactly(shared_part.map(darkness => max(darkness, 1.5 * darkness)))
+  examples.filter(example => subtract(example.picture, allowed, true).peak < stroke_peak)
+}
+
+// Print is the same each time, and handwriting isn't. Light ticks that overlap hide one another's
+// strokes, but the places that they cross still vary more than ink and noise do.
+fn are_alike(pictures: [Picture]) -> Bool {
+  // The darkest quarter are left out, so that a stray tick doesn't put its whole letter in doubt.
+  count = pictures.size - pictures.size / 4
+  sharp = pictures.sorted_by(picture => picture.sum())[..count].map(without_smudge)
+
+  // How a line happens to fall on the pixels hardly shows after a blur, and under 60% of the noise
+  // does. The steadiest points show how much noise there is.
+  soft = sharp.map(blurred)
+  noise = 0.6 * quantile(variation(sharp), 0.25)
+  (usual, varied) = (mean_picture(soft), variation(soft))
+  beyond_ink = List.filled_by(samples.size, at => varied[at] - ink_variation * usual[at])
+  darkest_tenth(beyond_ink) < max(print_variation, noise)
+}
+
+// Takes off the even gray that an eraser leaves.
+fn without_smudge(picture: Picture) -> Picture {
+  smudge = quantile(picture, 0.25)
+  picture.map(darkness => darkness - smudge)
+}
+
+fn blurred(picture: Picture) -> Picture {
+  List.filled_by(samples.size, at => neighbors[at].sum(near => {
+    offset = samples[near].minus(samples[at]).scaled(F64(steps))
+    picture[near] * (2.0 - offset.x.abs()) * (2.0 - offset.y.abs()) / 16.0
+  }))
+}
+
+// Returns how far the pictures are from their mean at each sample, on average.
+fn variation(pictures: [Picture]) -> Picture {
+  mean = mean_picture(pictures)
+  List.filled_by(samples.size, at => {
+    pictures.sum(picture => (picture[at] - mean[at]).abs()) / F64(pictures.size)
+  })
+}
+
+// A letter is thin lines with paper between them, and a dot or a small fill isn't.
+fn has_solid_patch(examples: [Example]) -> Bool {
+  usual = mean_picture(examples.map(example => example.close_up))
+  patches.any(patch => patch.all(at => usual[at] >= patch_darkness))
 }
 
 // Whether a quarter of the bubble is bare. Without this test, a student who filled C every time
@@ -133,29 +240,29 @@ fn Print.learn(examples: [Picture]) -> Print? {
   Print { usual, heavy: List.filled_by(samples.size, at => 2.0 * usual[at] - light[at]) }
 }
 
-// Print is the same each time, and handwriting isn't. So if a student ticked C every time, a stroke
-// is left in many of the Cs after the part that three quarters of them share is taken out.
-fn are_alike(examples: [Picture]) -> Bool {
-  shared_part = Print.exactly(quantile_picture(examples, 0.25))
-  strokes = examples.count(picture => subtract(picture, shared_part, true).peak >= stroke_peak)
-  strokes * 2 < examples.size
-}
-
 fn quantile_picture(pictures: [Picture], share: F64) -> Picture {
   List.filled_by(samples.size, at => quantile(pictures.map(picture => picture[at]), share))
+}
+
+fn mean_picture(pictures: [Picture]) -> Picture {
+  List.filled_by(pictures[0].size, at => pictures.sum(picture => picture[at]) / F64(pictures.size))
 }
 
 fn subtract(picture: Picture, print: Print, is_legible: Bool) -> Measure {
   // Pencil can only darken what the print has left light.
   room = print.usual.sum(darkness => 1.0 - darkness)
-  excess =
-    List.filled_by(samples.size, at => picture[at] - print.heavy[at]).sorted_by(dark => -dark)
-  darkest = excess[..samples.size / 10]
+  excess = List.filled_by(samples.size, at => picture[at] - print.heavy[at])
   Measure {
     darkness: in_thousandths((picture.sum() - print.usual.sum()) / room),
-    peak: in_thousandths(darkest.sum() / F64(darkest.size)),
+    peak: in_thousandths(darkest_tenth(excess)),
     is_legible,
   }
+}
+
+// Returns the average over the darkest tenth of a picture.
+fn darkest_tenth(picture: Picture) -> F64 {
+  darkest = picture.sorted_by(dark => -dark)[..picture.size / 10]
+  darkest.sum() / F64(darkest.size)
 }
 
 // Noise can take a measure below bare paper, or above the sheet's black.

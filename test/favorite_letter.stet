@@ -13,6 +13,9 @@ import /src/template { Bubble }
 // How a student marks a bubble. A dot has a width, which may be as large as the ring's.
 type Shape = fill | tick | neat_tick | dot(F64)
 
+// These sheets are always read. A mark on 2114 is lost if the print is learned from marked bubbles.
+const hard_seeds: List<Int> = [2114]
+
 fn between(edit rng: Rng, low: F64, high: F64) -> F64 { low + (high - low) * rng.float() }
 
 fn random_form(edit rng: Rng) -> Form {
@@ -105,15 +108,23 @@ fn main() -> u8 {
     else => 200
   }
 
-  var failed = 0
-  for seed in 0..sheets {
-    misread = count_misread(seed)
+  var failed = 0, refused = 0
+  seeds = List.filled_by(sheets, seed => seed) + hard_seeds.filter(seed => seed >= sheets)
+  for seed in seeds {
+    misread = count_misread(seed) catch problem {
+      refused += 1
+      Console.print("seed {seed}: refused, since {problem.message()}")
+      continue
+    }
+
     if misread > 0 {
       failed += 1
       Console.print("seed {seed}: {misread} questions misread")
     }
   }
 
-  Console.print("{failed} of {sheets} sheets had a question misread")
-  if failed == 0 { 0 } else { 1 }
+  Console.print(
+    "{failed} of {seeds.size} sheets had a question misread, and {refused} were refused"
+  )
+  if failed == 0 and refused == 0 { 0 } else { 1 }
 }
