@@ -1,28 +1,29 @@
 # Notes
 
 ## Open questions
-- **What shows which way up a sheet is?** SPEC.md names only the corner marks, which look the same upside down. So a template may list extra orientation marks, and the printed rings count as evidence too. A form that looks the same after a half turn is always refused.
-- **Should a `multiple` question go for review?** SPEC.md sends only doubtful ones, so it doesn't. The program can find them in the answer array.
-- **Are the limits between a mark, a doubt and an erasure right for real pencils?** No real scans were given, so they were chosen on simulated ones. Try a stack of real sheets before relying on them.
-- **What about a sheet with heavy erasures and no real mark?** If they're a fifth as dark as the sheet's black, they look just like a light writer's marks, and are read as answers. That's the known exception to rule 5. Lighter ones go for review.
+None.
 
 ## Rules that must always hold
 1. Every question gets exactly one status: answered, blank, multiple or doubtful.
 2. Two similarly dark marks in a single-choice question are never resolved by guessing.
 3. A sheet whose orientation can't be established produces no answers, and leaves the output untouched.
 4. Every doubtful question is on the review list, once, and nothing else is.
-5. A student's mark is never silently dropped, and an erasure or the form's own print is never taken for an answer.
-6. A crooked, faint or upside-down scan gives no answer that differs from the paper.
+5. A student's mark is never silently dropped, however often they pick the same letter.
+6. An erasure or the form's own print is never taken for an answer.
+7. A crooked, faint or upside-down scan gives no answer that differs from the paper.
+
+README.md gives the limits of rules 5 and 6, where a scan can't tell pencil from print or from an erasure.
 
 ## Other rules
 - Only pencil inside a ring counts. A circle drawn around a bubble isn't a mark.
 - The sheet's black is that of its corner marks, or of its darkest fill if that's darker.
 - A mark fills its bubble, and is at least 20% of black, 60% of the writer's usual mark and 45% of their darkest ones.
 - An erasure has no stroke in it, and is under 20% of black and 30% of the usual mark. Anything between that and a mark is doubtful, unless it's under 6% of black.
+- Those limits were chosen on simulated scans, and stay until there are real ones.
 - One doubtful bubble makes its whole question doubtful, even beside a good mark.
 - Two marks in a single-choice question are `multiple` if the second is at least 70% as dark as the first, and doubtful if not.
 - A multiple-choice question is answered with all of its marks, and is never `multiple`.
-- A printed letter is learned from at least three unfilled bubbles with its label. If it can't be, those bubbles usually go for review.
+- A printed letter is learned from at least three unfilled bubbles with its label, most of them with no stroke. If it can't be, those bubbles usually go for review, and one that's a quarter bare is never an answer.
 - An orientation fits if it shows every orientation mark and 90% of the rings. A sheet is refused if two fit.
 - A sheet is refused if it lacks a corner mark, over 2% of its rings, or all the rings of one question. With less damage, just those questions are doubtful.
 - The library can't tell apart two forms that have the same marks and rings.
