@@ -86,3 +86,16 @@ test "a scan is refused if it's too blurred to tell a tick from an erasure" {
   expect register_as(card, Paper.print(card), Scanner { blur: 1 }) succeeds
   expect register_as(card, Paper.print(card), Scanner { blur: 5, noise: 8.0 }) fails :too_coarse
 }
+
+test "dark dots that are a little smaller than their pale rings don't hide them" {
+  var paper = Paper.print(card, 8.0, ink: 0.27)
+  width = each(3.4, 3.8, 4.0)
+  for question in 0..10 { paper.dot(question, question % 5, width, 0.8) }
+  expect_lined_up(paper, Scanner { degrees: 2.0 })
+}
+
+test "the few empty rings are found where most bubbles have a small fill" {
+  var paper = Paper.print(card.with_choices(1), 6.0, ink: 0.2)
+  for question in 2..10 { paper.dot(question, 0, 4.2, 0.8) }
+  expect_lined_up(paper, Scanner { degrees: 2.0 })
+}

@@ -20,7 +20,7 @@ pub table Search | reach: Int {
 // The outer circle fits within this many steps of a center.
 const margin = 11
 
-const ring_steps = circle_on_grid(F64(steps))
+const ring_quarters = quarters_of(circle_on_grid(F64(steps)))
 const paper_steps = circle_on_grid(paper_radius * F64(steps))
 
 fn circle_on_grid(radius: F64) -> List<(Int, Int)> {
@@ -32,6 +32,15 @@ fn circle_on_grid(radius: F64) -> List<(Int, Int)> {
   }
 
   points
+}
+
+fn quarters_of(circle: [(Int, Int)]) -> [List<(Int, Int)>; 4] {
+  [
+    circle.filter(((x, y)) => x > 0 and y >= 0),
+    circle.filter(((x, y)) => x <= 0 and y > 0),
+    circle.filter(((x, y)) => x < 0 and y <= 0),
+    circle.filter(((x, y)) => x >= 0 and y < 0),
+  ]
 }
 
 // Returns the factor by which the printed rings are larger than these. A template that was made
@@ -47,7 +56,8 @@ pub fn best_scale(plane: Plane, expected: [Oval]) -> F64 {
 }
 
 // Returns how much darker a circle is than the paper just outside it, for each place that it could
-// be, row by row. That finds a filled bubble too.
+// be, row by row. That finds a filled bubble too. The circle's lightest quarter stands for all of
+// it, or a dark dot in a pale ring would draw it aside.
 fn scores_around(plane: Plane, expected: Oval, search: Search) -> List<F64> {
   half = search.reach + margin
   side = 2 * half + 1
@@ -56,9 +66,15 @@ fn scores_around(plane: Plane, expected: Oval, search: Search) -> List<F64> {
     for x in -half..=half { patch.push(plane.gray_at(expected.pixel_at(in_radii(x, y)))) }
   }
 
-  rings = circle_means(patch, side, ring_steps)
   papers = circle_means(patch, side, paper_steps)
-  List.filled_by(rings.size, at => papers[at] - rings[at])
+  var scores = copy papers
+  for quarter in ring_quarters {
+    for at, gray in circle_means(patch, side, quarter) {
+      scores[at] = min(scores[at], papers[at] - gray)
+    }
+  }
+
+  scores
 }
 
 // Returns the offset at which the ring fits best. If no ring is there, it's arbitrary.

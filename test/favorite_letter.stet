@@ -14,7 +14,10 @@ import /src/template { Bubble }
 type Shape = fill | tick | neat_tick | dot(F64)
 
 // These sheets are always read. A mark on 2114 is lost if the print is learned from marked bubbles.
-const hard_seeds: List<Int> = [2114]
+// The others are refused if dark pencil can draw the search away from a pale ring.
+const hard_seeds: List<Int> = [
+  2114, 382, 703, 707, 714, 721, 1112, 1990, 2047, 2072, 2102, 2614, 3084, 3141, 3167,
+]
 
 fn between(edit rng: Rng, low: F64, high: F64) -> F64 { low + (high - low) * rng.float() }
 
