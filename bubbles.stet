@@ -7,6 +7,7 @@ import ./src/pencil
 import ./src/problem { Problem }
 import ./src/registration { Site }
 import ./src/template { Template }
+import ./src/tone { Tone }
 
 pub data Summary {
   // How many items of the review list were filled in.
@@ -43,7 +44,7 @@ export fn read_sheet(
   if min(answers.size, review.size) < template.questions.size { fail :output_too_small }
 
   sheet = registration.register(template, image)
-  measures = pencil.measure(sheet)
+  measures = pencil.measure(sheet, Tone.of(image, sheet))
   writer = Writer.learn(measures)
   readings = List.filled_by(template.questions.size, at => Reading {
     kind: template.questions[at].kind,

@@ -319,3 +319,29 @@ test "a light tick and faint smudges don't put their letter's other bubbles in d
   for question in 1..5 { paper.fill(question, 2, 0.04) }
   expect text_of(paper) == "? - - - - - - - - -"
 }
+
+test "a sheet reads the same in a brightened scan, apart from what's faint" {
+  expect text_of(mixed_sheet(card, 0.8), Scanner { white: 300.0, degrees: 181.0 })
+    == "A C E B - - * ? ? D"
+}
+
+test "in black and white, dark pencil is kept, however often it's in the same letter" {
+  var paper = Paper.print(card, 300.0 / 25.4, 0.7)
+  shape = each(0..3)
+  for question in 0..10 {
+    match shape {
+      0 => paper.fill(question, 2, 0.65)
+      1 => paper.neat_tick(question, 2, 0.65)
+      else => paper.dot(question, 2, 2.3, 0.65)
+    }
+  }
+
+  expect count_kept(paper, List.filled(10, 2), Scanner { ..askew, threshold: 128 }) == 10
+}
+
+test "in a brightened scan, ticks of the darkness that README.md gives are kept in any letter" {
+  var paper = printed(card)
+  choice = each(0..5)
+  for question in 0..10 { paper.neat_tick(question, choice, 0.5) }
+  expect count_kept(paper, List.filled(10, choice), Scanner { ..askew, white: 300.0 }) == 10
+}

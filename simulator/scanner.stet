@@ -16,6 +16,7 @@ pub data Scanner {
   // How many millimeters the middle of the page slips, sideways and down, in an uneven feed.
   bow: Point = Point { x: 0.0, y: 0.0 },
   is_mirrored: Bool = false,
+  // The paper's gray. Above 255 it's clipped, as when the brightness is turned up.
   white: F64 = 240.0,
   black: F64 = 20.0,
   // The gray around the paper, and its width in millimeters.
@@ -23,10 +24,15 @@ pub data Scanner {
   border: F64 = 4.0,
   // How much dimmer the lamp is on the right, as a share.
   shading: F64 = 0.0,
+  // How many of the paper's dots there are across a pixel. With more than one, a pixel sees only
+  // its own middle, so edges are sharp and ragged.
+  dots_in_pixel: F64 = 1.0,
   // How many times each pixel is mixed with its neighbors.
   blur: Int = 0,
   // The standard deviation of a pixel's gray.
   noise: F64 = 2.0,
+  // For a scan in black and white, the darkest gray that comes out white.
+  threshold: u8? = none,
   seed: Int = 1,
 }
 
@@ -36,14 +42,17 @@ pub fn Scan.image(self) -> Image {
   Image { pixels: @pixels, width: @width, height: @height, stride: @width }
 }
 
-// Scans at the resolution that the paper was drawn at.
+fn Scanner.pixels_per_mm(self, paper: Paper) -> F64 { paper.dots_per_mm / @dots_in_pixel }
+
 pub fn Scanner.scan(self, paper: Paper) -> Scan {
   (sin, cos) = (@degrees.to_radians().sin().abs(), @degrees.to_radians().cos().abs())
   (page_width, page_height) = (paper.form.width, paper.form.height)
-  width =
-    ((page_width * cos + page_height * sin + 2.0 * @border) * paper.dots_per_mm).to_int_clamped()
-  height =
-    ((page_width * sin + page_height * cos + 2.0 * @border) * paper.dots_per_mm).to_int_clamped()
+  width = (
+    (page_width * cos + page_height * sin + 2.0 * @border) * @pixels_per_mm(paper)
+  ).to_int_clamped()
+  height = (
+    (page_width * sin + page_height * cos + 2.0 * @border) * @pixels_per_mm(paper)
+  ).to_int_clamped()
 
   var scan = Scan { pixels: [], width, height }, grays = List<F64>()
   for y in 0..height {
@@ -58,6 +67,12 @@ pub fn Scanner.scan(self, paper: Paper) -> Scan {
 
   var rng = random.new(@seed)
   scan.pixels = grays.map(gray => u8((gray + @noise * rng.normal()).round().to_int_clamped(0, 255)))
+  if @threshold is some(threshold) {
+    for edit gray in scan.pixels {
+      gray = if gray < threshold { 0 } else { 255 }
+    }
+  }
+
   scan
 }
 
@@ -72,7 +87,7 @@ fn smeared(grays: [F64], step: Int) -> List<F64> {
 // Returns the point of the page that a point of the scan shows.
 pub fn Scanner.page_point(self, paper: Paper, scan: Scan, pixel: Point) -> Point {
   middle = Point { x: F64(scan.width) / 2.0, y: F64(scan.height) / 2.0 }
-  offset = pixel.minus(middle).scaled(1.0 / paper.dots_per_mm)
+  offset = pixel.minus(middle).scaled(1.0 / @pixels_per_mm(paper))
   (sin, cos) = (@degrees.to_radians().sin(), @degrees.to_radians().cos())
   across = (offset.x * cos + offset.y * sin) * if @is_mirrored { -1.0 } else { 1.0 }
   down = (offset.y * cos - offset.x * sin) / (1.0 + @stretch)

@@ -25,6 +25,21 @@ pub fn Image.check(self) fails Problem {
 
 pub fn Image.diagonal(self) -> F64 { F64(@width).hypot(F64(@height)) }
 
+// Whether it has no more than two grays, as a scan in black and white does.
+pub fn Image.has_two_grays(self) -> Bool {
+  first = @pixels[0]
+  var second = first
+  for y in 0..@height {
+    for gray in @pixels[y * @stride..][..@width] {
+      if gray == first or gray == second { continue }
+      if second != first { return false }
+      second = gray
+    }
+  }
+
+  true
+}
+
 // A copy of an image in which each cell is the average of a square of pixels. That takes out noise,
 // and makes the later work the same at any resolution.
 pub type Plane {

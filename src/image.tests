@@ -38,3 +38,10 @@ test "a gray is blended from the nearest cells" {
 test "any point at all has a gray" (x: F64, y: F64) {
   expect 0.0 <= sample().shrink(1.0).gray_at(Point { x, y }) <= 200.0
 }
+
+test "a third gray is noticed anywhere but in the padding" {
+  var pixels = [u8(9), 9, 1, 200, 9, 2, 9, 200]
+  expect Image { pixels, width: 2, height: 3, stride: 3 }.has_two_grays()
+  pixels[each(0, 1, 4, 6)] = 0
+  expect not Image { pixels, width: 2, height: 3, stride: 3 }.has_two_grays()
+}

@@ -10,6 +10,7 @@ import ./oval { absorbed }
 import ./ranks { quantile }
 import ./registration { Registration, Site }
 import ./rings { paper_radius }
+import ./tone { Tone }
 
 // The points at which a bubble is sampled, in radii. They stop just short of the ring's line, but
 // its blur reaches the outer ones.
@@ -36,11 +37,6 @@ const least_examples = 3
 
 // A peak this dark is more than the same print ever varies by.
 const stroke_peak = 180
-
-// From bubble to bubble, print may vary by a tenth of its own darkness and a little more. Light
-// ticks vary by about twice that little more.
-const ink_variation = 0.1
-const print_variation = 0.012
 
 // For each sample, itself and those that surround it.
 const neighbors: List<List<Int>> =
@@ -77,10 +73,10 @@ fn indexes_near(points: [Point], center: Point, reach: F64) -> List<Int> {
 }
 
 // Returns the measures of each question's bubbles.
-pub fn measure(sheet: Registration) -> List<List<Measure>> {
+pub fn measure(sheet: Registration, tone: Tone) -> List<List<Measure>> {
   black = blackest(sheet)
   pictures = sheet.sites.map(question => question.map(site => picture_of(sheet, site, black)))
-  (bare_ring, lettered) = learn_print(sheet, pictures, black)
+  (bare_ring, lettered) = learn_print(sheet, pictures, black, tone)
 
   List.filled_by(
     sheet.sites.size,
@@ -134,6 +130,7 @@ fn learn_print(
   sheet: Registration,
   pictures: [List<Picture>],
   black: F64,
+  tone: Tone,
 ) -> (Print, Map<u8, Print>) {
   var unfilled = List<Picture>(), by_label = Map<u8, List<Example>>()
   for question, question_sites in sheet.sites {
@@ -147,43 +144,46 @@ fn learn_print(
     }
   }
 
-  var bare_ring = Print.learn(unfilled) else Print.exactly(List.filled(samples.size, 0.0))
+  var bare_ring = Print.learn(unfilled, tone) else Print.exactly(List.filled(samples.size, 0.0))
   for at, point in samples {
     if point.length() < inner_radius { (bare_ring.usual[at], bare_ring.heavy[at]) = (0.0, 0.0) }
   }
 
   var lettered = Map<u8, Print>()
   for label, examples in by_label {
-    if learn_letter(examples) is some(print) { lettered[label] = print }
+    if learn_letter(examples, tone) is some(print) { lettered[label] = print }
   }
 
   (bare_ring, lettered)
 }
 
 // Returns none if the examples don't settle what's printed in them.
-fn learn_letter(examples: [Example]) -> Print? {
-  unmarked = without_strokes(examples)
-  if unmarked.size * 2 <= examples.size or not are_alike(pictures_of(unmarked)) { return none }
+fn learn_letter(examples: [Example], tone: Tone) -> Print? {
+  unmarked = without_strokes(examples, tone)
+  if unmarked.size * 2 <= examples.size or not are_alike(pictures_of(unmarked), tone) {
+    return none
+  }
+
   if has_solid_patch(unmarked) { return none }
 
   // A rare stroke is outvoted, but more would darken the print until it hid the lighter ones.
   has_few_strokes = examples.size - unmarked.size <= max(1, examples.size / 10)
-  Print.learn(pictures_of(if has_few_strokes { examples } else { unmarked }))
+  Print.learn(pictures_of(if has_few_strokes { examples } else { unmarked }), tone)
 }
 
 fn pictures_of(examples: [Example]) -> List<Picture> { examples.map(example => example.picture) }
 
 // Leaves out the examples that have a stroke beyond the part that three quarters of them share. A
 // printed line may be half as dark again as that, if it falls squarely on the pixels.
-fn without_strokes(examples: [Example]) -> List<Example> {
+fn without_strokes(examples: [Example], tone: Tone) -> List<Example> {
   shared_part = quantile_picture(pictures_of(examples), 0.25)
-  allowed = Print.exactly(shared_part.map(darkness => max(darkness, 1.5 * darkness)))
+  allowed = Print.exactly(spread(shared_part.map(darkness => max(darkness, 1.5 * darkness)), tone))
   examples.filter(example => subtract(example.picture, allowed, true).peak < stroke_peak)
 }
 
 // Print is the same each time, and handwriting isn't. Light ticks that overlap hide one another's
 // strokes, but the places that they cross still vary more than ink and noise do.
-fn are_alike(pictures: [Picture]) -> Bool {
+fn are_alike(pictures: [Picture], tone: Tone) -> Bool {
   // The darkest quarter are left out, so that a stray tick doesn't put its whole letter in doubt.
   count = pictures.size - pictures.size / 4
   sharp = pictures.sorted_by(picture => picture.sum())[..count].map(without_smudge)
@@ -193,8 +193,8 @@ fn are_alike(pictures: [Picture]) -> Bool {
   soft = sharp.map(blurred)
   noise = 0.6 * quantile(variation(sharp), 0.25)
   (usual, varied) = (mean_picture(soft), variation(soft))
-  beyond_ink = List.filled_by(samples.size, at => varied[at] - ink_variation * usual[at])
-  darkest_tenth(beyond_ink) < max(print_variation, noise)
+  beyond_ink = List.filled_by(samples.size, at => varied[at] - tone.ink_variation * usual[at])
+  darkest_tenth(beyond_ink) < max(tone.print_variation, noise)
 }
 
 // Takes off the even gray that an eraser leaves.
@@ -208,6 +208,12 @@ fn blurred(picture: Picture) -> Picture {
     offset = samples[near].minus(samples[at]).scaled(F64(steps))
     picture[near] * (2.0 - offset.x.abs()) * (2.0 - offset.y.abs()) / 16.0
   }))
+}
+
+// Widens the lines of some print by as much as this scan may have.
+fn spread(print: Picture, tone: Tone) -> Picture {
+  around = blurred(print)
+  List.filled_by(samples.size, at => print[at] + tone.spread * around[at])
 }
 
 // Returns how far the pictures are from their mean at each sample, on average.
@@ -230,14 +236,17 @@ fn shows_paper(picture: Picture) -> Bool { quantile(picture, 0.25) < 0.06 }
 
 fn Print.exactly(picture: Picture) -> Print { Print { usual: picture, heavy: picture } }
 
-fn Print.learn(examples: [Picture]) -> Print? {
+fn Print.learn(examples: [Picture], tone: Tone) -> Print? {
   if examples.size < least_examples { return none }
 
   // Only the lighter examples are asked how much it varies, since the others may have pencil in
   // them.
   usual = quantile_picture(examples, 0.5)
   light = quantile_picture(examples, 0.2)
-  Print { usual, heavy: List.filled_by(samples.size, at => 2.0 * usual[at] - light[at]) }
+  Print {
+    usual,
+    heavy: spread(List.filled_by(samples.size, at => 2.0 * usual[at] - light[at]), tone),
+  }
 }
 
 fn quantile_picture(pictures: [Picture], share: F64) -> Picture {
