@@ -76,13 +76,18 @@ test "a sheet reads the same straight, crooked, faint and upside down" {
 }
 
 test "a pale form doesn't make erasures look like marks" {
+  // With only two B's left empty, that letter can't be learned, and looks like a light tick.
+  (eighth, expected) = each((0, "B B B B B B B A - ?"), (1, "B B B B B B B B ? ?"))
   var paper = Paper.print(card)
   paper.fade(0.25)
-  for question in 0..8 { paper.fill(question, 1, 0.8) }
+  for question in 0..8 {
+    paper.fill(question, if question == 7 { eighth } else { 1 }, 0.8)
+  }
+
   paper.fill(0, 3, 0.14)
   paper.fill(8, 3, 0.14)
   paper.fill(9, 3, 0.3)
-  expect text_of(paper) == "B B B B B B B B - ?"
+  expect text_of(paper) == expected
 }
 
 test "a multiple-choice question is answered with all of its marks" {
@@ -344,4 +349,20 @@ test "in a brightened scan, ticks of the darkness that README.md gives are kept 
   choice = each(0..5)
   for question in 0..10 { paper.neat_tick(question, choice, 0.5) }
   expect count_kept(paper, List.filled(10, choice), Scanner { ..askew, white: 300.0 }) == 10
+}
+
+test "light ticks among dark fills are kept" {
+  (ink, letter_line) = each((0.7, 0.25), (0.9, 0.35))
+  dpi = each(150.0, 200.0)
+  var paper = Paper.print(form.letter(), dpi / 25.4, ink, letter_line: letter_line)
+  choices = List.filled_by(100, question => question % 5)
+  for question, choice in choices {
+    if question % 3 == 0 {
+      paper.neat_tick(question, choice, 0.35)
+    } else {
+      paper.fill(question, choice, 0.8)
+    }
+  }
+
+  expect count_kept(paper, choices) == 100
 }

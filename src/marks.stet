@@ -41,6 +41,12 @@ const lightest_mark = 200
 // Whether the pencil is spread over the bubble, and not just in a stroke or two.
 fn Measure.is_filled(self) -> Bool { @darkness * 100 >= @peak * 55 }
 
+// Whether pencil was added, and is all in a line or a spot. An eraser leaves nothing so uneven,
+// however hard the writer presses. A printed line that falls badly on the pixels adds no darkness.
+fn Measure.is_plain_stroke(self) -> Bool {
+  @peak >= noise_peak and @darkness >= 25 and @darkness * 100 < @peak * 45
+}
+
 // Returns the darkness of a question's likeliest mark, or none if it has nothing like one.
 pub fn darkest_fill(bubbles: [Measure]) -> Darkness? {
   bubbles
@@ -73,7 +79,7 @@ fn Writer.can_ignore(self, bubble: Measure) -> Bool {
   // A blurred tick can be as light as an erasure, but it isn't as even.
   peak_percent = if bubble.is_filled() { 50 } else { 25 }
   has_no_stroke = bubble.peak < noise_peak or bubble.peak * 100 < @typical * peak_percent
-  is_light and has_no_stroke
+  is_light and has_no_stroke and not bubble.is_plain_stroke()
 }
 
 pub fn Writer.judge(self, bubble: Measure) -> Verdict {
