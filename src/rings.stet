@@ -48,9 +48,14 @@ fn quarters_of(circle: [(Int, Int)]) -> [List<(Int, Int)>; 4] {
 // ring.
 pub fn best_scale(plane: Plane, expected: [Oval]) -> F64 {
   scales = [1.0, 0.96, 1.04, 0.92, 1.08, 0.88, 1.12]
-  totals = scales.map(scale => expected.sum(ring => {
-    scores_around(plane, ring.scaled(scale), :wide).max() else panic("a search has some places")
-  }))
+  totals = scales.map(scale => {
+    scores = expected.map(ring => {
+      scores_around(plane, ring.scaled(scale), :wide).max() else panic("a search has some places")
+    })
+
+    // Only the faintest third count. The others may be fills, which any smaller circle fits.
+    scores.sorted_by(score => score).first_items(scores.size.ceil_div(3)).sum()
+  })
 
   scales[totals.find_max_by(total => total) else panic("there are some scales")]
 }

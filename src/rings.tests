@@ -39,3 +39,10 @@ test "there's no ring on bare paper, between rings or off the image" {
     expect not is_present(plane, expected.moved(best_offset(plane, expected, :narrow)), contrast)
   }
 }
+
+test "small fills in most of the bubbles don't make the rings seem smaller" {
+  var paper = Paper.print(form.card(), ink: 0.3)
+  for question in 0..6 { paper.dot(question, 0, 4.2, 0.8) }
+  plane = Scanner { border: 0.0 }.scan(paper).image().shrink(1.0)
+  expect best_scale(plane, List.filled_by(10, question => ring_of(question, 0))) == 1.0
+}
