@@ -154,6 +154,31 @@ pub fn Paper.tick(edit self, question: Int, choice: Int, darkness: F64) {
   @line([start, bottom, end], 0.5, darkness)
 }
 
+pub fn Paper.cross(edit self, question: Int, choice: Int, darkness: F64) {
+  center = @form.center(question, choice)
+  for slant in [-1.6, 1.6] {
+    start = @near(center.plus(Point { x: slant, y: -1.6 }), 0.5)
+    end = @near(center.plus(Point { x: -slant, y: 1.6 }), 0.5)
+    @line([start, end], 0.45, darkness)
+  }
+}
+
+// Goes back and forth across a bubble, from its top to its bottom.
+pub fn Paper.scribble(edit self, question: Int, choice: Int, strokes: Size, darkness: F64) {
+  center = @form.center(question, choice)
+  turns = List.filled_by(
+    strokes + 1,
+    at => @near(
+      center.plus(Point {
+        x: @form.bubble_width * if at % 2 == 0 { -0.4 } else { 0.4 },
+        y: @form.bubble_height * 0.8 * (F64(at) / F64(strokes) - 0.5),
+      }),
+      0.15,
+    ),
+  )
+  @line(turns, 0.5, darkness)
+}
+
 // A careful writer's round mark. It's nearly the same each time.
 pub fn Paper.dot(edit self, question: Int, choice: Int, width: F64, darkness: F64) {
   center = @near(@form.center(question, choice), 0.15)

@@ -3,6 +3,7 @@
 // sheets.
 
 import random { Rng }
+import /simulator/conditions { between }
 import /simulator/form { Form }
 import /simulator/paper { Paper }
 import /simulator/results { Results }
@@ -18,8 +19,6 @@ type Shape = fill | tick | neat_tick | dot(F64)
 const hard_seeds: List<Int> = [
   2114, 382, 703, 707, 714, 721, 1112, 1990, 2047, 2072, 2102, 2614, 3084, 3141, 3167,
 ]
-
-fn between(edit rng: Rng, low: F64, high: F64) -> F64 { low + (high - low) * rng.float() }
 
 fn random_form(edit rng: Rng) -> Form {
   rows = rng.between(10, 25)
