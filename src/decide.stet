@@ -17,6 +17,19 @@ pub spec fn rivals(bubble: Measure, other: Measure) -> Bool {
   bubble.darkness * 2 >= other.darkness
 }
 
+// Two of the bubbles are marks. One is the darkest of all, and the other is at least 70% as dark.
+pub spec fn has_similar_marks(bubbles: [Measure], writer: Writer) -> Bool {
+  any first, darkest in bubbles {
+    (every bubble in bubbles { bubble.darkness <= darkest.darkness })
+      and writer.judge(darkest) == :mark
+      and any second, rival in bubbles {
+        second != first
+          and writer.judge(rival) == :mark
+          and rival.darkness * 10 >= darkest.darkness * 7
+      }
+  }
+}
+
 pub fn decide(kind: Kind, bubbles: [Measure], writer: Writer) -> Outcome {
   require bubbles.size <= max_choices
 
@@ -35,6 +48,11 @@ pub fn decide(kind: Kind, bubbles: [Measure], writer: Writer) -> Outcome {
   claim if result is :multiple {
     kind == :single_choice and bubbles.count(bubble => writer.judge(bubble) == :mark) >= 2
   }
+
+  claim (result is :multiple)
+    == (kind == :single_choice
+      and (every bubble in bubbles { writer.judge(bubble) is :empty | :mark })
+      and has_similar_marks(bubbles, writer))
 
   // No guessing. This and the next claim don't depend on how bubbles are judged.
   claim if kind == :single_choice and result is :answered(choices) {

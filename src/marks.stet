@@ -83,6 +83,23 @@ fn Writer.can_ignore(self, bubble: Measure) -> Bool {
 }
 
 pub fn Writer.judge(self, bubble: Measure) -> Verdict {
+  spec darkness = bubble.darkness
+  spec peak = bubble.peak
+
+  // The other claims call this function, so these give its limits in NOTES.md's own numbers.
+  claim (result == :illegible) == not bubble.is_legible
+  claim (result == :mark)
+    == (bubble.is_legible
+      and not bubble.may_be_print
+      and darkness * 100 >= max(peak * 55, 1000 * 20)
+      and darkness * 100 >= max(@typical * 60, @darkest * 45))
+  claim if result == :empty {
+    darkness < 60 or (darkness < 200 and darkness * 100 < @typical * 30)
+  }
+
+  claim if result == :empty and peak >= 150 { darkness < 25 or darkness * 100 >= peak * 45 }
+  claim if bubble.is_legible and darkness < 60 and peak < 150 { result == :empty }
+
   if not bubble.is_legible { return :illegible }
   if @can_ignore(bubble) { return :empty }
   if bubble.may_be_print or not bubble.is_filled() { return :partial }

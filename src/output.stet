@@ -3,8 +3,9 @@
 // Their codes are plain bytes and not variants. A variant is tested as it comes in from C, so an
 // array that the caller hadn't initialized would abort the program.
 
-import ./decide { Outcome, Reason, rivals }
+import ./decide { Outcome, Reason }
 import ./marks { Measure, Writer }
+import ./rules
 import ./template { Kind, max_choices }
 
 // An answer's status. None is 0, so a zeroed answer that was never filled in has no status.
@@ -73,6 +74,12 @@ pub fn fill_in(
 
   claim 0 <= result <= readings.size
   claim every at, reading in readings { answers[at] == answer_for(reading, writer) }
+  claim every item in review[..result] {
+    0 <= item.question < readings.size
+      and rules.explains(item, readings[item.question].bubbles, writer)
+      and item.region == readings[item.question].region
+  }
+
   claim every answer in answers[..readings.size] { has_one_status(answer) }
   claim lists_the_doubtful(review[..result], answers[..readings.size])
   claim answers[readings.size..] == (old answers)[readings.size..]
@@ -95,26 +102,8 @@ pub fn fill_in(
 
 fn answer_for(reading: Reading, writer: Writer) -> Answer {
   claim has_one_status(result)
-
-  // The rules against guessing and dropping a mark, as the caller sees them.
-  claim every chosen, mark in reading.bubbles {
-    every other, bubble in reading.bubbles {
-      if reading.kind == :single_choice and has_bit(result.choices, chosen) and other != chosen {
-        not rivals(bubble, mark) and not has_bit(result.choices, other)
-      }
-    }
-  }
-
-  claim if result.status == answered or result.status == blank {
-    every at, bubble in reading.bubbles {
-      bubble.is_legible and has_bit(result.choices, at) == (bubble.darkness >= 200)
-    }
-  }
-
-  // What may be the form's own print is never an answer.
-  claim every at, bubble in reading.bubbles {
-    if bubble.may_be_print { not has_bit(result.choices, at) }
-  }
+  claim rules.is_right_answer(result, reading.kind, reading.bubbles, writer)
+  claim rules.does_no_harm(result, reading.kind, reading.bubbles)
 
   match decide.decide(reading.kind, reading.bubbles, writer) {
     :answered(choices) => Answer { status: answered, choices }

@@ -1,0 +1,80 @@
+// What the caller may rely on for one question, given what was measured in its bubbles. These are
+// only used in claims, and are written apart from the code that they judge.
+
+import ./decide { has_similar_marks, rivals }
+import ./marks { Measure, Verdict, Writer }
+import ./output { Answer, Review, answered, blank, doubtful, multiple }
+import ./template { Kind }
+
+pub spec fn is_right_answer(
+  answer: Answer,
+  kind: Kind,
+  bubbles: [Measure],
+  writer: Writer,
+) -> Bool {
+  answer.status == status_for(kind, bubbles, writer) and every at in 0..64 {
+    has_bit(answer.choices, at)
+      == (answer.status == answered and at < bubbles.size and writer.judge(bubbles[at]) == :mark)
+  }
+}
+
+spec fn status_for(kind: Kind, bubbles: [Measure], writer: Writer) -> u8 {
+  if any bubble in bubbles { writer.judge(bubble) is :illegible | :partial | :faint } {
+    return doubtful
+  }
+
+  mark_count = bubbles.count(bubble => writer.judge(bubble) == :mark)
+  if mark_count == 0 { return blank }
+  if mark_count == 1 or kind == :multiple_choice { return answered }
+  if has_similar_marks(bubbles, writer) { multiple } else { doubtful }
+}
+
+// This holds however the bubbles are judged, and whatever was learned of the writer.
+pub spec fn does_no_harm(answer: Answer, kind: Kind, bubbles: [Measure]) -> Bool {
+  // Nothing is guessed.
+  (every chosen, mark in bubbles {
+    every other, bubble in bubbles {
+      if kind == :single_choice and has_bit(answer.choices, chosen) and other != chosen {
+        not rivals(bubble, mark) and not has_bit(answer.choices, other)
+      }
+    }
+  })
+    // No mark or stroke is passed over, and nothing light is chosen.
+    and (every at, bubble in bubbles {
+      if answer.status == answered or answer.status == blank {
+        bubble.is_legible
+          and has_bit(answer.choices, at) == (bubble.darkness >= 200)
+          and not is_stroke(bubble)
+      }
+    })
+    // What may be the form's own print is never an answer.
+    and (every at, bubble in bubbles {
+      if bubble.may_be_print { not has_bit(answer.choices, at) }
+    })
+}
+
+// The reason is the gravest one that applies, and the suspects are the bubbles that aren't empty.
+pub spec fn explains(item: Review, bubbles: [Measure], writer: Writer) -> Bool {
+  item.reason == reason_for(bubbles, writer)
+    and item.suspects != 0
+    and (every at in 0..64 {
+      has_bit(item.suspects, at) == (at < bubbles.size and writer.judge(bubbles[at]) != :empty)
+    })
+    // However they're judged, the reviewer is shown all that could be a mark.
+    and (every at, bubble in bubbles {
+      if bubble.darkness >= 200 or is_stroke(bubble) or not bubble.is_legible {
+        has_bit(item.suspects, at)
+      }
+    })
+}
+
+spec fn reason_for(bubbles: [Measure], writer: Writer) -> u8 {
+  if any bubble in bubbles { writer.judge(bubble) == :illegible } { return output.illegible }
+  if any bubble in bubbles { writer.judge(bubble) == :partial } { return output.partial_mark }
+  if any bubble in bubbles { writer.judge(bubble) == :faint } { return output.faint_mark }
+  output.uneven_marks
+}
+
+spec fn is_stroke(bubble: Measure) -> Bool {
+  bubble.peak >= 150 and bubble.darkness >= 25 and bubble.darkness * 100 < bubble.peak * 45
+}
