@@ -6,6 +6,7 @@ import ./src/output { Answer, Reading, Region, Review, has_one_status, lists_the
 import ./src/pencil
 import ./src/problem { Problem }
 import ./src/registration { Site }
+import ./src/rules
 import ./src/template { Template }
 import ./src/tone { Tone }
 
@@ -37,6 +38,21 @@ export fn read_sheet(
       and lists_the_doubtful(review[..result.review_count], answers[..count])
       and answers[count..] == (old answers)[count..]
       and review[result.review_count..] == (old review)[result.review_count..]
+  }
+
+  // Each answer and each review follows from that question's own bubbles, in this image.
+  claim if succeeds {
+    sheet = registration.register(template, image)
+    measures = pencil.measure(sheet, Tone.of(image, sheet))
+    writer = Writer.learn(measures)
+    (every at, question in template.questions {
+      rules.is_right_answer(answers[at], question.kind, measures[at], writer)
+        and rules.does_no_harm(answers[at], question.kind, measures[at])
+    })
+      and (every item in review[..result.review_count] {
+        rules.explains(item, measures[item.question], writer)
+          and item.region == region_around(sheet.sites[item.question], image)
+      })
   }
 
   template.check()

@@ -73,7 +73,11 @@ pub fn fill_in(
   require readings.size <= answers.size, readings.size <= review.size
 
   claim 0 <= result <= readings.size
-  claim every at, reading in readings { answers[at] == answer_for(reading, writer) }
+  claim every at, reading in readings {
+    rules.is_right_answer(answers[at], reading.kind, reading.bubbles, writer)
+      and rules.does_no_harm(answers[at], reading.kind, reading.bubbles)
+  }
+
   claim every item in review[..result] {
     0 <= item.question < readings.size
       and rules.explains(item, readings[item.question].bubbles, writer)

@@ -52,6 +52,16 @@ type Print {
   heavy: Picture,
 }
 
+// What all of a sheet's bubbles are measured against.
+type Background {
+  // The share of the light that's absorbed by the sheet's black.
+  black: F64,
+  bare_ring: Print,
+  // The labels that could be learned. For any other only the ring is subtracted, so its letter errs
+  // toward a review.
+  lettered: Map<u8, Print>,
+}
+
 // A bubble that may show what's printed in it, at the samples and at the close samples.
 type Example { picture: Picture, close_up: Picture }
 
@@ -74,22 +84,31 @@ fn indexes_near(points: [Point], center: Point, reach: F64) -> List<Int> {
 
 // Returns the measures of each question's bubbles.
 pub fn measure(sheet: Registration, tone: Tone) -> List<List<Measure>> {
-  black = blackest(sheet)
-  pictures = sheet.sites.map(question => question.map(site => picture_of(sheet, site, black)))
-  (bare_ring, lettered) = learn_print(sheet, pictures, black, tone)
+  spec learned = Background.learn(sheet, tone)
 
-  List.filled_by(
-    sheet.sites.size,
-    question => List.filled_by(sheet.sites[question].size, choice => {
-      site = sheet.sites[question][choice]
-      picture = pictures[question][choice]
-      print = lettered.get(site.label) else bare_ring
-      Measure {
-        ..subtract(picture, print, is_legible(sheet, site)),
-        may_be_print: site.label != 0 and not lettered.has(site.label) and shows_paper(picture),
-      }
-    }),
-  )
+  // Each measure is taken at that bubble's own place.
+  claim result.size == sheet.sites.size
+  claim every question, sites in sheet.sites {
+    result[question].size == sites.size and every choice, site in sites {
+      result[question][choice] == measure_site(sheet, site, learned)
+    }
+  }
+
+  background = Background.learn(sheet, tone)
+  sheet.sites.map(question => question.map(site => measure_site(sheet, site, background)))
+}
+
+fn measure_site(sheet: Registration, site: Site, background: Background) -> Measure {
+  claim if not site.has_ring { not result.is_legible }
+
+  picture = picture_of(sheet, site, background.black)
+  print = background.lettered.get(site.label) else background.bare_ring
+  Measure {
+    ..subtract(picture, print, is_legible(sheet, site)),
+    may_be_print: site.label != 0
+      and not background.lettered.has(site.label)
+      and shows_paper(picture),
+  }
 }
 
 // Returns the share of light that's absorbed by the corner marks, or by the darkest fill if that's
@@ -124,18 +143,12 @@ fn is_covered(sheet: Registration, site: Site) -> Bool {
   absorbed(near, far) >= 0.2 * sheet.contrast
 }
 
-// Returns the print of a ring with nothing in it, and those of the labels that could be learned.
-// For any other label only the ring is subtracted, so its letter errs toward a review.
-fn learn_print(
-  sheet: Registration,
-  pictures: [List<Picture>],
-  black: F64,
-  tone: Tone,
-) -> (Print, Map<u8, Print>) {
+fn Background.learn(sheet: Registration, tone: Tone) -> Background {
+  black = blackest(sheet)
   var unfilled = List<Picture>(), by_label = Map<u8, List<Example>>()
-  for question, question_sites in sheet.sites {
-    for choice, site in question_sites {
-      picture = pictures[question][choice]
+  for question in sheet.sites {
+    for site in question {
+      picture = picture_of(sheet, site, black)
       if not (site.has_ring and shows_paper(picture)) { continue }
       unfilled.push(picture)
       if site.label == 0 { continue }
@@ -154,7 +167,7 @@ fn learn_print(
     if learn_letter(examples, tone) is some(print) { lettered[label] = print }
   }
 
-  (bare_ring, lettered)
+  Background { black, bare_ring, lettered }
 }
 
 // Returns none if the examples don't settle what's printed in them.
