@@ -23,6 +23,18 @@ pub fn largest_mark(template: Template, image_diagonal: F64) -> F64 {
 // Returns every placement whose shape and marks fit the template. A rectangular form has two, which
 // differ by a half turn.
 pub fn placements(template: Template, found: [Square]) -> List<Placement> {
+  spec kept = outermost(found)
+
+  // Any two squares are tried as opposite corners, both ways round.
+  claim if found.size <= 64 { identical(kept, found) }
+  claim every first in kept {
+    every third in kept {
+      if complete(template, first, third, kept) is some(placement) {
+        any listed in result { identical(listed, placement) }
+      }
+    }
+  }
+
   candidates = outermost(found)
   var fitting = List<Placement>()
   for first in candidates {

@@ -1,3 +1,4 @@
+import random
 import /simulator/form
 
 const card = form.card()
@@ -36,4 +37,32 @@ test "the corners are found among a thousand other squares" {
 
   found.extend(marks(upright))
   expect first_corners(found).size == 2
+}
+
+// A missing rival would let a sheet that fits two ways be read one way.
+test "a page that fits at all fits in each turn that keeps its shape" (seed: u16) {
+  var rng = random.new(seed)
+  is_square = rng.chance(0.5)
+  layout = form.grid(110.0, if is_square { 110.0 } else { 150.0 }, 1, 10)
+  angle = tau * rng.float()
+  turn = Point { x: angle.cos(), y: angle.sin() }.scaled(10.0)
+
+  // The corners are up to 1 mm out each way, among up to 200 other squares of their size.
+  var found = layout.corners().map(corner => Square {
+    center: corner.plus(Point { x: rng.float(), y: rng.float() }).times(turn),
+    side: 60.0,
+  })
+
+  seen = found.map(square => square.center)
+  for _ in 0..rng.below(200) {
+    inside = Point { x: 35.0 + 40.0 * rng.float(), y: 35.0 + 40.0 * rng.float() }
+    found.push(Square { center: inside.times(turn), side: 60.0 })
+  }
+
+  rng.shuffle(edit found)
+  listed = placements(layout.template([]), found)
+  for first in 0..4 {
+    turned = [seen[first], seen[(first + 1) % 4], seen[(first + 2) % 4], seen[(first + 3) % 4]]
+    expect listed.has(turned) == (is_square or first % 2 == 0)
+  }
 }

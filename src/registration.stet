@@ -1,7 +1,7 @@
 // Lines a scan up with its template. Every way that the corners could lie is tried, and the sheet
 // is accepted only if the print rules out all but one.
 
-import ./corners
+import ./corners { Placement }
 import ./geometry { Point }
 import ./image { Image, Plane }
 import ./oval { Oval, absorbed }
@@ -10,14 +10,18 @@ import ./ranks { quantile }
 import ./rings
 import ./sharpness
 import ./squares
-import ./template { Template }
+import ./template { Bubble, Template }
 import ./warp { Sighting, Warp }
 
 // A bubble, as it was found in the image.
 pub data Site { oval: Oval, label: u8, has_ring: Bool }
 
+// Where the rings should be. Their size is in the template's units.
+pub data Grid { warp: Warp, ring_width: F64, ring_height: F64 }
+
 pub data Registration {
   plane: Plane,
+  grid: Grid,
   // The share of the paper's light that a corner mark absorbs. It's small in a faint scan.
   contrast: F64,
   // How far the sheet is turned, clockwise, from -180 to 180.
@@ -40,40 +44,138 @@ const cells_in_bubble = 16.0
 const least_pixels_in_bubble = 12.0
 const least_edges_in_bubble = 5.5
 
+// What comes of supposing that the corners lie one way.
+type Trial = lacks_marks | lacks_rings | fits(Registration)
+
 pub fn register(template: Template, image: Image) -> Registration fails Problem {
-  claim if succeeds { accept returned _ }
+  spec seen = overview_of(template, image)
 
-  largest_mark = corners.largest_mark(template, image.diagonal())
-  overview = image.shrink(largest_mark / cells_in_mark)
+  // Of all the ways that the corners were seen to lie at some cutoff, no other fits.
+  claim if succeeds {
+    any cutoff in cutoffs {
+      is_only_fit(
+        result,
+        all_trials(template, image, seen, placements_at(template, image, seen, cutoff)),
+      )
+    }
+  }
 
+  claim if succeeds { has_own_sites(result, template) }
+
+  overview = overview_of(template, image)
   var furthest = Problem.no_corner_marks
   for cutoff in cutoffs {
-    var plausible = List<Registration>()
-    for placement in corners.placements(template, squares.find(overview, largest_mark, cutoff)) {
-      if furthest == :no_corner_marks { furthest = :orientation_unknown }
-      warp = Warp.from_corners(template.corners, placement) else continue
-      contrast = corner_contrast(template, overview, warp)
-      if not shows_orientation_marks(template, overview, warp, contrast) { continue }
-
-      furthest = :rings_misplaced
-      candidate = fit_rings(template, image, warp, contrast) else continue
-
-      // A rival counts even if it's too poor to read, so that a near tie isn't settled by damage.
-      if candidate.lacks_at_most(10) { plausible.push(candidate) }
-      if plausible.size == 2 { break }
+    placements = placements_at(template, image, overview, cutoff)
+    if placements.is_empty() { continue }
+    match try_each(template, image, overview, placements) {
+      :lacks_marks => if furthest == :no_corner_marks { furthest = :orientation_unknown }
+      :lacks_rings => furthest = :rings_misplaced
+      :fits(only) => return accept(only)
     }
-
-    if not plausible.is_empty() { return accept(plausible) }
   }
 
   fail furthest
 }
 
-fn accept(take plausible: List<Registration>) -> Registration fails Problem {
-  claim if plausible.size != 1 { fails }
+// Returns the trial that got furthest, or fails as soon as two fit.
+fn try_each(template: Template, image: Image, overview: Plane, placements: [Placement]) -> Trial
+    fails Problem {
+  spec trials = all_trials(template, image, overview, placements)
 
-  if plausible.size != 1 { fail :orientation_unknown }
-  only = plausible.remove(0)
+  claim if fit_count(trials) >= 2 { fails :orientation_unknown } else { succeeds }
+  claim if succeeds { (result is :fits(_)) == (fit_count(trials) == 1) }
+  claim if succeeds and result is :fits(sheet) {
+    is_only_fit(sheet, trials) and has_own_sites(sheet, template)
+  }
+
+  var furthest = Trial.lacks_marks
+  for at, placement in placements {
+    invariant fit_count(trials[..at]) == if furthest is :fits(_) { 1 } else { 0 }
+    invariant if furthest is :fits(sheet) {
+      has_fit(trials, sheet) and has_own_sites(sheet, template)
+    }
+
+    trial = try_placement(template, image, overview, placement)
+    if trial is :lacks_marks { continue }
+    if furthest is not :fits(_) {
+      furthest = trial
+    } else if trial is :fits(_) {
+      fail :orientation_unknown
+    }
+  }
+
+  furthest
+}
+
+spec fn all_trials(
+  template: Template,
+  image: Image,
+  overview: Plane,
+  placements: [Placement],
+) -> [Trial] {
+  placements.map(placement => try_placement(template, image, overview, placement))
+}
+
+spec fn fit_count(trials: [Trial]) -> Int { trials.count(trial => trial is :fits(_)) }
+
+spec fn has_fit(trials: [Trial], sheet: Registration) -> Bool {
+  any trial in trials { trial is :fits(fitted) and identical(fitted, sheet) }
+}
+
+spec fn is_only_fit(sheet: Registration, trials: [Trial]) -> Bool {
+  fit_count(trials) == 1 and has_fit(trials, sheet)
+}
+
+// Each site was looked for where the template puts that very bubble.
+pub spec fn has_own_sites(sheet: Registration, template: Template) -> Bool {
+  sheet.sites.size == template.questions.size and every at, question in template.questions {
+    sheet.sites[at].size == question.bubbles.size and every choice, bubble in question.bubbles {
+      identical(sheet.sites[at][choice], find_site(sheet.plane, sheet.grid, sheet.contrast, bubble))
+    }
+  }
+}
+
+fn overview_of(template: Template, image: Image) -> Plane {
+  image.shrink(corners.largest_mark(template, image.diagonal()) / cells_in_mark)
+}
+
+fn placements_at(
+  template: Template,
+  image: Image,
+  overview: Plane,
+  cutoff: F64,
+) -> List<Placement> {
+  largest_mark = corners.largest_mark(template, image.diagonal())
+  corners.placements(template, squares.find(overview, largest_mark, cutoff))
+}
+
+fn try_placement(template: Template, image: Image, overview: Plane, placement: Placement) -> Trial {
+  // It fits if it shows every orientation mark and 90% of the rings, and nothing else is asked. So
+  // a rival counts even if it's too poor to read, and a near tie isn't settled by damage.
+  claim (result is :fits(_))
+    == (Warp.from_corners(template.corners, placement) is some(flat)
+      and shows_orientation_marks(
+        template,
+        overview,
+        flat,
+        corner_contrast(template, overview, flat),
+      )
+      and fit_rings(template, image, flat, corner_contrast(template, overview, flat)) is some(sheet)
+      and sheet.sites.sum(sites => sites.count(site => not site.has_ring)) * 10
+        <= sheet.sites.sum(sites => sites.size))
+  claim if result is :fits(sheet) { has_own_sites(sheet, template) }
+
+  warp = Warp.from_corners(template.corners, placement) else return :lacks_marks
+  contrast = corner_contrast(template, overview, warp)
+  if not shows_orientation_marks(template, overview, warp, contrast) { return :lacks_marks }
+
+  candidate = fit_rings(template, image, warp, contrast) else return :lacks_rings
+  if candidate.lacks_at_most(10) { :fits(candidate) } else { :lacks_rings }
+}
+
+fn accept(take only: Registration) -> Registration fails Problem {
+  claim if succeeds { identical(result, only) }
+
   if only.is_too_coarse() { fail :too_coarse }
 
   // A grid that has slipped by a whole row or column still matches nearly everywhere, and would
@@ -116,6 +218,8 @@ fn shows_orientation_marks(template: Template, plane: Plane, warp: Warp, contras
 
 // Bends the warp to the rings that are found near their places, and then looks for each again.
 fn fit_rings(template: Template, image: Image, flat: Warp, contrast: F64) -> Registration? {
+  claim if result is some(sheet) { has_own_sites(sheet, template) }
+
   plane = image.shrink(place_bubble(template, flat, template.corners[0]).width() / cells_in_bubble)
   scale = rings.best_scale(plane, some_bubbles(template, flat))
   (width, height) = (template.bubble_width * scale, template.bubble_height * scale)
@@ -132,15 +236,20 @@ fn fit_rings(template: Template, image: Image, flat: Warp, contrast: F64) -> Reg
   }
 
   bent = try flat.bent_to(sightings, 0.06 * min(width, height))
-  sites = template.questions.map(question => question.bubbles.map(bubble => {
-    expected = Oval.place(bent, bubble.center, width, height)
-    oval = expected.moved(rings.best_offset(plane, expected, :narrow))
-    Site { oval, label: bubble.label, has_ring: rings.is_present(plane, oval, contrast) }
-  }))
+  grid = Grid { warp: bent, ring_width: width, ring_height: height }
+  sites = template.questions.map(
+    question => question.bubbles.map(bubble => find_site(plane, grid, contrast, bubble))
+  )
 
   corner_marks = template.corners.map(corner => place_mark(template, flat, corner))
   edge_width = sharpness.edge_width(plane, corner_marks)
-  Registration { plane, contrast, degrees: degrees_turned(template, flat), edge_width, sites }
+  Registration { plane, grid, contrast, degrees: degrees_turned(template, flat), edge_width, sites }
+}
+
+fn find_site(plane: Plane, grid: Grid, contrast: F64, bubble: Bubble) -> Site {
+  expected = Oval.place(grid.warp, bubble.center, grid.ring_width, grid.ring_height)
+  oval = expected.moved(rings.best_offset(plane, expected, :narrow))
+  Site { oval, label: bubble.label, has_ring: rings.is_present(plane, oval, contrast) }
 }
 
 fn place_bubble(template: Template, warp: Warp, center: Point) -> Oval {

@@ -99,3 +99,18 @@ test "the few empty rings are found where most bubbles have a small fill" {
   for question in 2..10 { paper.dot(question, 0, 4.2, 0.8) }
   expect_lined_up(paper, Scanner { degrees: 2.0 })
 }
+
+test "a square form is read in each quarter turn, unless a doodle makes a second one fit" {
+  // The 25 rings lie the same way after a quarter turn.
+  rows = List.filled_by(5, row => List.filled_by(5, column => Bubble {
+    center: Point { x: 26.0 + 7.0 * F64(column), y: 26.0 + 7.0 * F64(row) },
+  }))
+
+  var paper = Paper.print(Form { ..card, height: 80.0, rows })
+  scanner = Scanner { degrees: each(0.0, 90.0, 180.0, 270.0) }
+  expect_lined_up(paper, scanner)
+
+  (x, y) = each((68.0, 28.0), (52.0, 68.0), (12.0, 52.0))
+  paper.disc(Point { x, y }, 2.5, 0.7)
+  expect register_as(paper.form, paper, scanner) fails :orientation_unknown
+}
