@@ -1,6 +1,6 @@
 // Reads the pencil marks on a scanned answer sheet.
 
-import ./src/image { Image }
+import ./src/image { Bitmap, Image }
 import ./src/marks { Darkness, Writer }
 import ./src/output { Answer, Reading, Region, Review, has_one_status, lists_the_doubtful }
 import ./src/pencil
@@ -42,8 +42,9 @@ export fn read_sheet(
 
   // Each answer and each review follows from that question's own bubbles, in this image.
   claim if succeeds {
-    sheet = registration.register(template, image)
-    measures = pencil.measure(sheet, Tone.of(image, sheet))
+    bitmap = image.check()
+    sheet = registration.register(template, bitmap)
+    measures = pencil.measure(sheet, Tone.of(bitmap, sheet))
     writer = Writer.learn(measures)
     (every at, question in template.questions {
       rules.is_right_answer(answers[at], question.kind, measures[at], writer)
@@ -51,21 +52,21 @@ export fn read_sheet(
     })
       and (every item in review[..result.review_count] {
         rules.explains(item, measures[item.question], writer)
-          and item.region == region_around(sheet.sites[item.question], image)
+          and item.region == region_around(sheet.sites[item.question], bitmap)
       })
   }
 
   template.check()
-  image.check()
+  bitmap = image.check()
   if min(answers.size, review.size) < template.questions.size { fail :output_too_small }
 
-  sheet = registration.register(template, image)
-  measures = pencil.measure(sheet, Tone.of(image, sheet))
+  sheet = registration.register(template, bitmap)
+  measures = pencil.measure(sheet, Tone.of(bitmap, sheet))
   writer = Writer.learn(measures)
   readings = List.filled_by(template.questions.size, at => Reading {
     kind: template.questions[at].kind,
     bubbles: measures[at],
-    region: region_around(sheet.sites[at], image),
+    region: region_around(sheet.sites[at], bitmap),
   })
 
   review_count = output.fill_in(readings, writer, edit answers, edit review)
@@ -76,7 +77,7 @@ export fn read_sheet(
 export fn describe(problem: Problem) -> Str { problem.message() }
 
 // Leaves half a radius around each bubble, as far as the image goes.
-fn region_around(sites: [Site], image: Image) -> Region {
+fn region_around(sites: [Site], image: Bitmap) -> Region {
   var region = Region { left: image.width, top: image.height, right: 0, bottom: 0 }
   for site in sites {
     center = site.oval.center

@@ -1,7 +1,7 @@
 const twelve = [u8(0); 12]
 
 fn is_accepted(width: Int, height: Int, stride: Int) -> Bool {
-  Image { pixels: twelve, width, height, stride }.check() catch :bad_image { return false }
+  _ = Image { pixels: twelve, width, height, stride }.check() catch :bad_image { return false }
   true
 }
 
@@ -19,7 +19,9 @@ test is_accepted {
 // Four pixels by three, with a byte of padding after each row.
 const padded: [u8; 15] = [0, 10, 100, 100, 255, 20, 30, 200, 200, 255, 7, 7, 7, 7, 255]
 
-fn sample() -> Image { Image { pixels: padded, width: 4, height: 3, stride: 5 } }
+fn sample() -> Bitmap {
+  Image { pixels: padded, width: 4, height: 3, stride: 5 }.check()
+}
 
 test "shrinking averages whole cells, and skips the padding" {
   expect sample().shrink(2.9).cells == [15, 150]
@@ -41,7 +43,7 @@ test "any point at all has a gray" (x: F64, y: F64) {
 
 test "a third gray is noticed anywhere but in the padding" {
   var pixels = [u8(9), 9, 1, 200, 9, 2, 9, 200]
-  expect Image { pixels, width: 2, height: 3, stride: 3 }.has_two_grays()
+  expect Image { pixels, width: 2, height: 3, stride: 3 }.check().has_two_grays()
   pixels[each(0, 1, 4, 6)] = 0
-  expect not Image { pixels, width: 2, height: 3, stride: 3 }.has_two_grays()
+  expect not Image { pixels, width: 2, height: 3, stride: 3 }.check().has_two_grays()
 }

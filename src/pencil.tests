@@ -7,7 +7,7 @@ const card = form.card()
 
 fn measures_of(paper: Paper, scanner: Scanner = Scanner {}) -> List<List<Measure>> {
   template = paper.form.template(paper.form.questions())
-  measure(registration.register(template, scanner.scan(paper).image()), :gray)
+  measure(registration.register(template, scanner.scan(paper).image().check()), :gray)
 }
 
 fn is_clean(bubble: Measure) -> Bool {

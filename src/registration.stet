@@ -3,7 +3,7 @@
 
 import ./corners { Placement }
 import ./geometry { Point }
-import ./image { Image, Plane }
+import ./image { Bitmap, Plane }
 import ./oval { Oval, absorbed }
 import ./problem { Problem }
 import ./ranks { quantile }
@@ -47,7 +47,7 @@ const least_edges_in_bubble = 5.5
 // What comes of supposing that the corners lie one way.
 type Trial = lacks_marks | lacks_rings | fits(Registration)
 
-pub fn register(template: Template, image: Image) -> Registration fails Problem {
+pub fn register(template: Template, image: Bitmap) -> Registration fails Problem {
   spec seen = overview_of(template, image)
 
   // Of all the ways that the corners were seen to lie at some cutoff, no other fits.
@@ -78,7 +78,7 @@ pub fn register(template: Template, image: Image) -> Registration fails Problem 
 }
 
 // Returns the trial that got furthest, or fails as soon as two fit.
-fn try_each(template: Template, image: Image, overview: Plane, placements: [Placement]) -> Trial
+fn try_each(template: Template, image: Bitmap, overview: Plane, placements: [Placement]) -> Trial
     fails Problem {
   spec trials = all_trials(template, image, overview, placements)
 
@@ -109,7 +109,7 @@ fn try_each(template: Template, image: Image, overview: Plane, placements: [Plac
 
 spec fn all_trials(
   template: Template,
-  image: Image,
+  image: Bitmap,
   overview: Plane,
   placements: [Placement],
 ) -> [Trial] {
@@ -135,13 +135,13 @@ pub spec fn has_own_sites(sheet: Registration, template: Template) -> Bool {
   }
 }
 
-fn overview_of(template: Template, image: Image) -> Plane {
+fn overview_of(template: Template, image: Bitmap) -> Plane {
   image.shrink(corners.largest_mark(template, image.diagonal()) / cells_in_mark)
 }
 
 fn placements_at(
   template: Template,
-  image: Image,
+  image: Bitmap,
   overview: Plane,
   cutoff: F64,
 ) -> List<Placement> {
@@ -149,7 +149,12 @@ fn placements_at(
   corners.placements(template, squares.find(overview, largest_mark, cutoff))
 }
 
-fn try_placement(template: Template, image: Image, overview: Plane, placement: Placement) -> Trial {
+fn try_placement(
+  template: Template,
+  image: Bitmap,
+  overview: Plane,
+  placement: Placement,
+) -> Trial {
   // It fits if it shows every orientation mark and 90% of the rings, and nothing else is asked. So
   // a rival counts even if it's too poor to read, and a near tie isn't settled by damage.
   claim (result is :fits(_))
@@ -217,7 +222,7 @@ fn shows_orientation_marks(template: Template, plane: Plane, warp: Warp, contras
 }
 
 // Bends the warp to the rings that are found near their places, and then looks for each again.
-fn fit_rings(template: Template, image: Image, flat: Warp, contrast: F64) -> Registration? {
+fn fit_rings(template: Template, image: Bitmap, flat: Warp, contrast: F64) -> Registration? {
   claim if result is some(sheet) { has_own_sites(sheet, template) }
 
   plane = image.shrink(place_bubble(template, flat, template.corners[0]).width() / cells_in_bubble)

@@ -5,13 +5,13 @@ import /simulator/scanner { Scanner }
 const card = form.card()
 
 fn register_as(layout: Form, paper: Paper, scanner: Scanner = Scanner {}) -> Registration {
-  register(layout.template(layout.questions()), scanner.scan(paper).image())
+  register(layout.template(layout.questions()), scanner.scan(paper).image().check())
 }
 
 // Expects each bubble to be found within a quarter of a millimeter of where it was printed.
 fn expect_lined_up(paper: Paper, scanner: Scanner) {
   scan = scanner.scan(paper)
-  found = register(paper.form.template(paper.form.questions()), scan.image())
+  found = register(paper.form.template(paper.form.questions()), scan.image().check())
   expect (found.degrees - scanner.degrees).to_radians().cos() > 0.999
   for question, sites in found.sites {
     for choice, site in sites {

@@ -7,7 +7,7 @@ fn card_plane() -> Plane {
   var paper = Paper.print(form.card())
   paper.fill(2, 1, 0.7)
   paper.white_out(paper.form.center(2, 3), 3.0)
-  Scanner { border: 0.0, black: 130.0 }.scan(paper).image().shrink(1.0)
+  Scanner { border: 0.0, black: 130.0 }.scan(paper).image().check().shrink(1.0)
 }
 
 const contrast = 0.44
@@ -43,6 +43,6 @@ test "there's no ring on bare paper, between rings or off the image" {
 test "small fills in most of the bubbles don't make the rings seem smaller" {
   var paper = Paper.print(form.card(), ink: 0.3)
   for question in 0..6 { paper.dot(question, 0, 4.2, 0.8) }
-  plane = Scanner { border: 0.0 }.scan(paper).image().shrink(1.0)
+  plane = Scanner { border: 0.0 }.scan(paper).image().check().shrink(1.0)
   expect best_scale(plane, List.filled_by(10, question => ring_of(question, 0))) == 1.0
 }

@@ -11,7 +11,7 @@ test "the five marks are found, and not a fill, a bar or a frame" {
 
   scanner = Scanner { degrees: each(0.0, 30.0), shading: 0.4, lid: 10.0 }
   scan = scanner.scan(paper)
-  found = find(scan.image().shrink(2.0), 40.0, 0.5)
+  found = find(scan.image().check().shrink(2.0), 40.0, 0.5)
   expect found.size == 5
   for mark in paper.form.orientation_marks + paper.form.corners() {
     expect found.any(square => {

@@ -1,7 +1,7 @@
 // Tells how many of the paper's grays a scan has kept. A scanner that cuts off the pale edges of a
 // line makes the same print differ more from bubble to bubble.
 
-import ./image { Image }
+import ./image { Bitmap }
 import ./registration { Registration }
 import ./rings { paper_radius }
 
@@ -16,7 +16,7 @@ pub table Tone    | ink_variation: F64 | print_variation: F64 | spread: F64 {
   black_and_white | 0.2                | 0.02                 | 0.6
 }
 
-pub fn Tone.of(image: Image, sheet: Registration) -> Tone {
+pub fn Tone.of(image: Bitmap, sheet: Registration) -> Tone {
   if image.has_two_grays() { return :black_and_white }
 
   sites = sheet.sites.flat_map(question => question)

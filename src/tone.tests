@@ -5,8 +5,8 @@ import /simulator/scanner { Scanner }
 fn tone_of(scanner: Scanner) -> Tone {
   paper = Paper.print(form.card(), 6.0, 0.9)
   scan = scanner.scan(paper)
-  sheet = registration.register(paper.form.template(paper.form.questions()), scan.image())
-  Tone.of(scan.image(), sheet)
+  sheet = registration.register(paper.form.template(paper.form.questions()), scan.image().check())
+  Tone.of(scan.image().check(), sheet)
 }
 
 test tone_of {
