@@ -1,7 +1,9 @@
 // Finds the solid dark squares in an image, at any angle.
 
+must not panic
+
 import ./geometry { Point, origin }
-import ./image { Plane }
+import ./image { Extent, Plane }
 
 // In the image's pixels.
 pub data Square { center: Point, side: F64 }
@@ -11,7 +13,7 @@ pub data Square { center: Point, side: F64 }
 pub fn find(plane: Plane, largest_side: F64, cutoff: F64) -> List<Square> {
   // A tile that's twice as wide as any square always has some paper in it.
   tile_size = (2.0 * largest_side / F64(plane.cell_size)).to_int_clamped(1)
-  var is_dark = dark_cells(plane, tile_size, cutoff), squares = List<Square>(), blob = List<Int>()
+  var is_dark = dark_cells(plane, tile_size, cutoff), squares = List<Square>(), blob = List<Size>()
   for start in 0..is_dark.size {
     if not is_dark[start] { continue }
     take_blob(edit is_dark, plane.width, start, edit blob)
@@ -23,17 +25,14 @@ pub fn find(plane: Plane, largest_side: F64, cutoff: F64) -> List<Square> {
 
 // Each tile has its own paper gray, so that uneven light doesn't hide a mark.
 fn dark_cells(plane: Plane, tile_size: Int, cutoff: F64) -> List<Bool> {
-  var is_dark = List.filled(plane.cells.size, false)
-  for (top, bottom) in split_evenly(plane.height, tile_size) {
-    for (left, right) in split_evenly(plane.width, tile_size) {
-      var histogram = [0; 256]
-      for y in top..bottom {
-        for gray in plane.cells[y * plane.width..][left..right] { histogram[gray] += 1 }
-      }
+  require tile_size >= 1
 
-      limit = (F64(paper_gray(histogram)) * cutoff).to_int_clamped(0, 255)
-      for y in top..bottom {
-        for at in y * plane.width + left..y * plane.width + right {
+  var is_dark = List.filled(plane.cells.size, false)
+  for rows in split_evenly(plane.height, tile_size) {
+    for columns in split_evenly(plane.width, tile_size) {
+      limit = (F64(paper_gray(plane, rows, columns)) * cutoff).to_int_clamped(0, 255)
+      for y in rows.start..rows.end {
+        for at in y * plane.width + columns.start..y * plane.width + columns.end {
           is_dark[at] = plane.cells[at] < limit
         }
       }
@@ -43,15 +42,36 @@ fn dark_cells(plane: Plane, tile_size: Int, cutoff: F64) -> List<Bool> {
   is_dark
 }
 
-// Returns the start and end of each part. No part is shorter than `least`, unless the whole is.
-fn split_evenly(length: Int, least: Int) -> List<(Int, Int)> {
+data Span { start: Size, end: Size } where start <= end
+
+// No part is shorter than `least`, unless the whole is.
+fn split_evenly(length: Extent, least: Int) -> List<Span> {
+  require least >= 1
+  claim result.all(part => part.end <= length)
+
   count = max(length / least, 1)
-  List.filled_by(count, at => (at * length / count, (at + 1) * length / count))
+  List.filled_by(count, at => Span {
+    start: Size(i128(at) * length / count),
+    end: Size(i128(at + 1) * length / count),
+  })
 }
 
-// Returns the gray that a tenth of the cells are lighter than.
-fn paper_gray(histogram: [Int; 256]) -> Int {
-  var remaining = histogram.sum() / 10
+// Returns the gray that a tenth of a tile's cells are lighter than.
+fn paper_gray(plane: Plane, rows: Span, columns: Span) -> Int {
+  require rows.end <= plane.height, columns.end <= plane.width
+
+  var histogram = [Size(0); 256]
+  for y in rows.start..rows.end {
+    invariant histogram.all(count => count <= y * plane.width)
+
+    for at in y * plane.width + columns.start..y * plane.width + columns.end {
+      invariant histogram.all(count => count <= at)
+
+      histogram[plane.cells[at]] += 1
+    }
+  }
+
+  var remaining = (rows.end - rows.start) * (columns.end - columns.start) / 10
   for gray in reverse 1..256 {
     remaining -= histogram[gray]
     if remaining < 0 { return gray }
@@ -61,7 +81,9 @@ fn paper_gray(histogram: [Int; 256]) -> Int {
 }
 
 // Replaces `blob` with the dark cells that are connected to `start`, and clears them in `is_dark`.
-fn take_blob(edit is_dark: [Bool], width: Int, start: Int, edit blob: List<Int>) {
+fn take_blob(edit is_dark: [Bool], width: Extent, start: Size, edit blob: List<Size>) {
+  require start < is_dark.size
+
   blob.clear()
   blob.push(start)
   is_dark[start] = false
@@ -82,7 +104,7 @@ fn take_blob(edit is_dark: [Bool], width: Int, start: Int, edit blob: List<Int>)
 }
 
 // Tells a square from other shapes by its moments, which don't depend on how it's turned.
-fn as_square(plane: Plane, blob: [Int], largest_side: F64) -> Square? {
+fn as_square(plane: Plane, blob: [Size], largest_side: F64) -> Square? {
   area = F64(blob.size)
   side = area.sqrt() * F64(plane.cell_size)
   if blob.size < 16 or side > largest_side { return none }
@@ -109,6 +131,6 @@ fn as_square(plane: Plane, blob: [Int], largest_side: F64) -> Square? {
   Square { center: center.scaled(F64(plane.cell_size)), side }
 }
 
-fn cell_center(plane: Plane, at: Int) -> Point {
+fn cell_center(plane: Plane, at: Size) -> Point {
   Point { x: F64(at % plane.width) + 0.5, y: F64(at / plane.width) + 0.5 }
 }

@@ -22,7 +22,7 @@ test "the five marks are found, and not a fill, a bar or a frame" {
 }
 
 test "a blob doesn't wrap around the edge of the image" {
-  var is_dark = [false, false, true, true, false, true], blob = List<Int>()
+  var is_dark = [false, false, true, true, false, true], blob = List<Size>()
   take_blob(edit is_dark, 3, 2, edit blob)
   expect blob == [2, 5]
   expect is_dark == [false, false, false, true, false, false]
