@@ -1,7 +1,5 @@
 // The caller's gray image, and the smaller copies of it that the library works on.
 
-must not panic
-
 import ./geometry { Point }
 import ./problem { Problem }
 

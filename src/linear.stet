@@ -2,6 +2,7 @@
 // Returns none if there's no single solution.
 pub fn solve(take rows: List<List<F64>>) -> List<F64>? {
   require every row in rows { row.size == rows.size + 1 }
+  claim if result is some(solution) { solution.size == (old rows).size }
 
   count = rows.size
   for column in 0..count {

@@ -1,6 +1,8 @@
 // Lines a scan up with its template. Every way that the corners could lie is tried, and the sheet
 // is accepted only if the print rules out all but one.
 
+must not panic
+
 import ./corners { Placement }
 import ./geometry { Point }
 import ./image { Bitmap, Plane }
@@ -166,8 +168,7 @@ fn try_placement(
         corner_contrast(template, overview, flat),
       )
       and fit_rings(template, image, flat, corner_contrast(template, overview, flat)) is some(sheet)
-      and sheet.sites.sum(sites => sites.count(site => not site.has_ring)) * 10
-        <= sheet.sites.sum(sites => sites.size))
+      and sheet.all_sites().count(site => not site.has_ring) * 10 <= sheet.all_sites().size)
   claim if result is :fits(sheet) { has_own_sites(sheet, template) }
 
   warp = Warp.from_corners(template.corners, placement) else return :lacks_marks
@@ -190,10 +191,12 @@ fn accept(take only: Registration) -> Registration fails Problem {
   only
 }
 
+pub fn Registration.all_sites(self) -> List<Site> { @sites.flat_map(question => question) }
+
 // Whether no more than this percentage of the rings are missing.
-fn Registration.lacks_at_most(self, percent: Int) -> Bool {
-  missing = @sites.sum(question => question.count(site => not site.has_ring))
-  missing * 100 <= percent * @sites.sum(question => question.size)
+fn Registration.lacks_at_most(self, percent: u8) -> Bool {
+  sites = @all_sites()
+  sites.count(site => not site.has_ring) * 100 <= percent * sites.size
 }
 
 fn Registration.is_too_coarse(self) -> Bool {

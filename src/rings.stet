@@ -20,11 +20,14 @@ pub table Search | reach: Int {
 // The outer circle fits within this many steps of a center.
 const margin = 11
 
+type Offset = Int where -margin <= it <= margin
+type Step = (Offset, Offset)
+
 const ring_quarters = quarters_of(circle_on_grid(F64(steps)))
 const paper_steps = circle_on_grid(paper_radius * F64(steps))
 
-fn circle_on_grid(radius: F64) -> List<(Int, Int)> {
-  var points = List<(Int, Int)>()
+fn circle_on_grid(radius: F64) -> List<Step> {
+  var points = List<Step>()
   for y in -margin..=margin {
     for x in -margin..=margin {
       if F64(x).hypot(F64(y)).is_near(radius, 0.5) { points.push((x, y)) }
@@ -34,7 +37,7 @@ fn circle_on_grid(radius: F64) -> List<(Int, Int)> {
   points
 }
 
-fn quarters_of(circle: [(Int, Int)]) -> [List<(Int, Int)>; 4] {
+fn quarters_of(circle: [Step]) -> [List<Step>; 4] {
   [
     circle.filter(((x, y)) => x > 0 and y >= 0),
     circle.filter(((x, y)) => x <= 0 and y > 0),
@@ -50,20 +53,22 @@ pub fn best_scale(plane: Plane, expected: [Oval]) -> F64 {
   scales = [1.0, 0.96, 1.04, 0.92, 1.08, 0.88, 1.12]
   totals = scales.map(scale => {
     scores = expected.map(ring => {
-      scores_around(plane, ring.scaled(scale), :wide).max() else panic("a search has some places")
+      scores_around(plane, ring.scaled(scale), :wide).max() else never
     })
 
     // Only the faintest third count. The others may be fills, which any smaller circle fits.
     scores.sorted_by(score => score).first_items(scores.size.ceil_div(3)).sum()
   })
 
-  scales[totals.find_max_by(total => total) else panic("there are some scales")]
+  scales[totals.find_max_by(total => total) else never]
 }
 
 // Returns how much darker a circle is than the paper just outside it, for each place that it could
 // be, row by row. That finds a filled bubble too. The circle's lightest quarter stands for all of
 // it, or a dark dot in a pale ring would draw it aside.
 fn scores_around(plane: Plane, expected: Oval, search: Search) -> List<F64> {
+  claim result.size == (2 * search.reach + 1) * (2 * search.reach + 1)
+
   half = search.reach + margin
   side = 2 * half + 1
   var patch = List<F64>()
@@ -85,7 +90,7 @@ fn scores_around(plane: Plane, expected: Oval, search: Search) -> List<F64> {
 // Returns the offset at which the ring fits best. If no ring is there, it's arbitrary.
 pub fn best_offset(plane: Plane, expected: Oval, search: Search) -> Point {
   scores = scores_around(plane, expected, search)
-  best = scores.find_max_by(score => score) else panic("a search has some places")
+  best = scores.find_max_by(score => score) else never
 
   count = 2 * search.reach + 1
   (x, y) = (best % count, best / count)
@@ -104,7 +109,10 @@ pub fn best_offset(plane: Plane, expected: Oval, search: Search) -> Point {
 fn in_radii(x: Int, y: Int) -> Point { Point { x: F64(x), y: F64(y) }.scaled(1.0 / F64(steps)) }
 
 // Returns the circle's mean gray for each place in a square patch where it could be, row by row.
-fn circle_means(patch: [F64], side: Int, circle: [(Int, Int)]) -> List<F64> {
+fn circle_means(patch: [F64], side: Int, circle: [Step]) -> List<F64> {
+  require 2 * margin < side <= 2 * (margin + Search.wide.reach) + 1, patch.size == side * side
+  claim result.size == (side - 2 * margin) * (side - 2 * margin)
+
   count = side - 2 * margin
   var totals = List.filled(count * count, 0.0)
   for (x, y) in circle {

@@ -14,6 +14,8 @@ const sides = [
 // Returns how many pixels an edge would take to go from black to paper, at its steepest slope. The
 // edges of all the marks are averaged first, since noise would pass for a steep slope.
 pub fn edge_width(plane: Plane, marks: [Oval]) -> F64 {
+  require not marks.is_empty()
+
   half_side = marks[0].across.length()
   steps = (half_side / F64(plane.cell_size)).to_int_clamped(1, plane.width + plane.height)
   profile = List.filled_by(steps + 1, at => total_gray(plane, marks, 0.5 + F64(at) / F64(steps)))

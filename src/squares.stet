@@ -1,7 +1,5 @@
 // Finds the solid dark squares in an image, at any angle.
 
-must not panic
-
 import ./geometry { Point, origin }
 import ./image { Extent, Plane }
 

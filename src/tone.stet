@@ -19,7 +19,7 @@ pub table Tone    | ink_variation: F64 | print_variation: F64 | spread: F64 {
 pub fn Tone.of(image: Bitmap, sheet: Registration) -> Tone {
   if image.has_two_grays() { return :black_and_white }
 
-  sites = sheet.sites.flat_map(question => question)
+  sites = sheet.all_sites()
   on_white = sites.count(site => site.oval.paper_around(sheet.plane, paper_radius) > 254.5)
   if on_white * 2 > sites.size { :brightened } else { :gray }
 }

@@ -15,7 +15,7 @@ pub type Warp {
   perspective: List<F64>,
   // The weight of each of the cubic's terms, in the template's units.
   bend: List<Point>,
-}
+} where perspective.size == 8 and bend.size == term_count
 
 // What was printed at `point` was seen where the warp puts `point + shift`.
 pub data Sighting { point: Point, shift: Point }
@@ -59,6 +59,8 @@ pub fn Warp.bent_to(self, sightings: [Sighting], tolerance: F64) -> Warp? {
 
 // Does one round of weighted least squares.
 fn Warp.refit(self, sightings: [Sighting], tolerance: F64) -> List<Point>? {
+  claim if result is some(bend) { bend.size == term_count }
+
   var products = [[0.0; term_count]; term_count], totals = [origin; term_count]
   for sighting in sightings {
     miss = @shift_at(sighting.point).distance(sighting.shift) / tolerance
