@@ -1,5 +1,8 @@
 // Reads the pencil marks on a scanned answer sheet.
 
+// A panic would abort the caller in the middle of its batch.
+must not panic
+
 import ./src/image { Bitmap, Image }
 import ./src/marks { Darkness, Writer }
 import ./src/output { Answer, Reading, Region, Review, has_one_status, lists_the_doubtful }

@@ -43,7 +43,10 @@ const neighbors: List<List<Int>> =
   samples.map(point => indexes_near(samples, point, 1.5 / F64(steps)))
 
 // The darkness at each of the sample points, where 1 is the sheet's black.
-type Picture = List<F64>
+type Picture = List<F64> where it.size == samples.size
+
+// The same at the close samples.
+type CloseUp = List<F64> where it.size == close_samples.size
 
 // How an unfilled bubble looks.
 type Print {
@@ -63,10 +66,10 @@ type Background {
 }
 
 // A bubble that may show what's printed in it, at the samples and at the close samples.
-type Example { picture: Picture, close_up: Picture }
+type Example { picture: Picture, close_up: CloseUp }
 
 // The points are on a grid that has `per_radius` steps from a bubble's center to its ring.
-fn points_within(radius: F64, per_radius: Int) -> List<Point> {
+fn points_within(radius: F64, per_radius: Size) -> List<Point> {
   var points = List<Point>()
   for y in -per_radius..=per_radius {
     for x in -per_radius..=per_radius {
@@ -126,7 +129,13 @@ fn blackest(sheet: Registration) -> F64 {
   black
 }
 
-fn picture_of(sheet: Registration, site: Site, black: F64, points: [Point] = samples) -> Picture {
+fn picture_of(sheet: Registration, site: Site, black: F64) -> Picture {
+  darkness_at(sheet, site, black, samples)
+}
+
+fn darkness_at(sheet: Registration, site: Site, black: F64, points: [Point]) -> List<F64> {
+  claim result.size == points.size
+
   paper = site.oval.paper_around(sheet.plane, paper_radius)
   points.map(point => absorbed(sheet.plane.gray_at(site.oval.pixel_at(point)), paper) / black)
 }
@@ -152,7 +161,7 @@ fn Background.learn(sheet: Registration, tone: Tone) -> Background {
       if not (site.has_ring and shows_paper(picture)) { continue }
       unfilled.push(picture)
       if site.label == 0 { continue }
-      close_up = picture_of(sheet, site, black, close_samples)
+      close_up = darkness_at(sheet, site, black, close_samples)
       by_label.get_or_insert(site.label, []).push(Example { picture, close_up })
     }
   }
@@ -172,6 +181,8 @@ fn Background.learn(sheet: Registration, tone: Tone) -> Background {
 
 // Returns none if the examples don't settle what's printed in them.
 fn learn_letter(examples: [Example], tone: Tone) -> Print? {
+  if examples.size < least_examples { return none }
+
   unmarked = without_strokes(examples, tone)
   if unmarked.size * 2 <= examples.size or not are_alike(pictures_of(unmarked), tone) {
     return none
@@ -189,6 +200,8 @@ fn pictures_of(examples: [Example]) -> List<Picture> { examples.map(example => e
 // Leaves out the examples that have a stroke beyond the part that three quarters of them share. A
 // printed line may be half as dark again as that, if it falls squarely on the pixels.
 fn without_strokes(examples: [Example], tone: Tone) -> List<Example> {
+  require not examples.is_empty()
+
   shared_part = quantile_picture(pictures_of(examples), 0.25)
   allowed = Print.exactly(spread(shared_part.map(darkness => max(darkness, 1.5 * darkness)), tone))
   examples.filter(example => subtract(example.picture, allowed, true).peak < stroke_peak)
@@ -239,7 +252,10 @@ fn variation(pictures: [Picture]) -> Picture {
 
 // A letter is thin lines with paper between them, and a dot or a small fill isn't.
 fn has_solid_patch(examples: [Example]) -> Bool {
-  usual = mean_picture(examples.map(example => example.close_up))
+  usual = List.filled_by(
+    close_samples.size,
+    at => examples.sum(example => example.close_up[at]) / F64(examples.size),
+  )
   patches.any(patch => patch.all(at => usual[at] >= patch_darkness))
 }
 
@@ -263,11 +279,13 @@ fn Print.learn(examples: [Picture], tone: Tone) -> Print? {
 }
 
 fn quantile_picture(pictures: [Picture], share: F64) -> Picture {
+  require not pictures.is_empty()
+
   List.filled_by(samples.size, at => quantile(pictures.map(picture => picture[at]), share))
 }
 
 fn mean_picture(pictures: [Picture]) -> Picture {
-  List.filled_by(pictures[0].size, at => pictures.sum(picture => picture[at]) / F64(pictures.size))
+  List.filled_by(samples.size, at => pictures.sum(picture => picture[at]) / F64(pictures.size))
 }
 
 fn subtract(picture: Picture, print: Print, is_legible: Bool) -> Measure {

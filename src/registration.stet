@@ -1,8 +1,6 @@
 // Lines a scan up with its template. Every way that the corners could lie is tried, and the sheet
 // is accepted only if the print rules out all but one.
 
-must not panic
-
 import ./corners { Placement }
 import ./geometry { Point }
 import ./image { Bitmap, Plane }
