@@ -1,7 +1,8 @@
 // Reads the pencil marks on a scanned answer sheet.
 
-// A panic would abort the caller in the middle of its batch.
+// A panic would abort the caller in the middle of its batch, and an endless loop would stall it.
 must not panic
+must terminate
 
 import ./src/image { Bitmap, Image }
 import ./src/marks { Darkness, Writer }

@@ -88,6 +88,9 @@ fn take_blob(edit is_dark: [Bool], width: Extent, start: Size, edit blob: List<S
 
   var visited = 0
   while visited < blob.size {
+    // A cell is cleared as it joins the blob, so it's only visited once.
+    decreases is_dark.count(dark => dark) + blob.size - visited
+
     at = blob[visited]
     visited += 1
     left = if at % width > 0 { at - 1 } else { at }
