@@ -54,10 +54,20 @@ static bool read_file(const bubbles_Template *form, const char *path) {
 
   bubbles_Answer answers[QUESTIONS];
   bubbles_Review review[QUESTIONS];
-  bubbles_SummaryOrProblem result =
-      bubbles_read_sheet(form, &image, (bubbles_MutableAnswerSlice){answers, QUESTIONS},
-                         (bubbles_MutableReviewSlice){review, QUESTIONS});
+  bubbles_SummaryOrProblem result;
+
+  // Outside bubbles_TRY, running out of memory would abort the whole batch.
+  bubbles_Heap heap = {0};
+  bubbles_TryStatus status = bubbles_TRY(
+      &heap, result = bubbles_read_sheet(form, &image, (bubbles_MutableAnswerSlice){answers, QUESTIONS},
+                                         (bubbles_MutableReviewSlice){review, QUESTIONS}));
+  bubbles_free_heap(&heap);
   free_pgm(&image);
+
+  if (status != bubbles_RETURNED) {
+    fprintf(stderr, "%s: %s\n", path, bubbles_stopped());
+    return false;
+  }
 
   if (result.kind == bubbles_SummaryOrProblem_failed) {
     bubbles_Str why = bubbles_describe(&result.failed);

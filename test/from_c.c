@@ -64,6 +64,28 @@ static void test_part_of_a_larger_image(void) {
   expect_sample_answers(part);
 }
 
+static bubbles_TryStatus try_to_read(bubbles_Template layout, size_t memory_limit) {
+  Output out;
+  bubbles_Heap heap = {.limit = memory_limit};
+  bubbles_TryStatus status = bubbles_TRY(&heap, read_into(&out, layout, sample));
+  bubbles_free_heap(&heap);
+  return status;
+}
+
+// These are the two stops that the proof against panics leaves.
+static void test_a_stop_ends_only_its_own_sheet(void) {
+  assert(try_to_read(form, 100 << 10) == bubbles_OUT_OF_MEMORY);
+
+  bubbles_Question question = form.questions.data[0];
+  question.kind = 7;
+  bubbles_Template garbled = form;
+  garbled.questions = (bubbles_QuestionSlice){&question, 1};
+  assert(try_to_read(garbled, 0) == bubbles_PANICKED);
+
+  assert(try_to_read(form, 32 << 20) == bubbles_RETURNED);
+  expect_sample_answers(sample);
+}
+
 static void *read_many(void *unused) {
   for (int count = 0; count < 10; count++) expect_sample_answers(sample);
   return unused;
@@ -80,6 +102,7 @@ int main(int argc, char **argv) {
   form = sample_form();
   test_refusals_change_no_byte();
   test_part_of_a_larger_image();
+  test_a_stop_ends_only_its_own_sheet();
   test_threads_share_a_template();
   free_pgm(&sample);
 }
