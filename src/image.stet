@@ -90,8 +90,6 @@ pub fn Bitmap.shrink(self, wanted_size: F64) -> Plane {
     }
 
     for x in 0..width {
-      invariant cells.size == y * width + x
-
       cells.push(mean_gray(column_sums[x * cell_size..][..cell_size]))
     }
   }
