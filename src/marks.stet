@@ -35,6 +35,9 @@ pub type Verdict =
 const noise_darkness = 60
 const noise_peak = 150
 
+// A light tick's peak can be this low where a bold letter hides most of it.
+const lightest_stroke = 130
+
 // Nothing lighter than this is a mark, and nothing this dark is an erasure, whoever wrote it.
 const lightest_mark = 200
 
@@ -44,7 +47,7 @@ fn Measure.is_filled(self) -> Bool { @darkness * 100 >= @peak * 55 }
 // Whether pencil was added, and is all in a line or a spot. An eraser leaves nothing so uneven,
 // however hard the writer presses. A printed line that falls badly on the pixels adds no darkness.
 fn Measure.is_plain_stroke(self) -> Bool {
-  @peak >= noise_peak and @darkness >= 25 and @darkness * 100 < @peak * 45
+  @peak >= lightest_stroke and @darkness >= 25 and @darkness * 100 < @peak * 45
 }
 
 // Returns the darkness of a question's likeliest mark, or none if it has nothing like one.
@@ -97,8 +100,10 @@ pub fn Writer.judge(self, bubble: Measure) -> Verdict {
     darkness < 60 or (darkness < 200 and darkness * 100 < @typical * 30)
   }
 
-  claim if result == :empty and peak >= 150 { darkness < 25 or darkness * 100 >= peak * 45 }
-  claim if bubble.is_legible and darkness < 60 and peak < 150 { result == :empty }
+  claim if result == :empty and peak >= 130 { darkness < 25 or darkness * 100 >= peak * 45 }
+  claim if bubble.is_legible and darkness < 60 and peak < 150 and (peak < 130 or darkness < 25) {
+    result == :empty
+  }
 
   if not bubble.is_legible { return :illegible }
   if @can_ignore(bubble) { return :empty }

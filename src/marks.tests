@@ -74,12 +74,12 @@ test "what may be print is no mark, and teaches nothing about the writer" {
 }
 
 test "a light stroke is never ignored, however hard the writer presses" (anyone: Writer) {
-  expect anyone.judge(Measure { darkness: 25, peak: 150 }) == :partial
+  expect anyone.judge(Measure { darkness: 25, peak: 130 }) == :partial
   expect anyone.judge(Measure { darkness: 77, peak: 200 }) == :partial
 }
 
 test "a heavy writer's uneven erasure and a trace of print are still ignored" {
   expect steady(840).judge(Measure { darkness: 90, peak: 200 }) == :empty
   expect steady(840).judge(Measure { darkness: 24, peak: 200 }) == :empty
-  expect steady(840).judge(Measure { darkness: 40, peak: 149 }) == :empty
+  expect steady(840).judge(Measure { darkness: 40, peak: 129 }) == :empty
 }

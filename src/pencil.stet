@@ -184,14 +184,14 @@ fn learn_letter(examples: [Example], tone: Tone) -> Print? {
   if examples.size < least_examples { return none }
 
   unmarked = without_strokes(examples, tone)
-  if unmarked.size * 2 <= examples.size or not are_alike(pictures_of(unmarked), tone) {
-    return none
-  }
+  if unmarked.size * 2 <= examples.size or has_solid_patch(unmarked) { return none }
 
-  if has_solid_patch(unmarked) { return none }
+  // Where several strokes show, a bold letter may be hiding most of some others.
+  has_few_strokes = examples.size - unmarked.size <= max(1, examples.size / 10)
+  allowance = tone.print_variation * if has_few_strokes { 1.0 } else { 0.75 }
+  if not are_alike(pictures_of(unmarked), tone, allowance) { return none }
 
   // A rare stroke is outvoted, but more would darken the print until it hid the lighter ones.
-  has_few_strokes = examples.size - unmarked.size <= max(1, examples.size / 10)
   Print.learn(pictures_of(if has_few_strokes { examples } else { unmarked }), tone)
 }
 
@@ -209,7 +209,7 @@ fn without_strokes(examples: [Example], tone: Tone) -> List<Example> {
 
 // Print is the same each time, and handwriting isn't. Light ticks that overlap hide one another's
 // strokes, but the places that they cross still vary more than ink and noise do.
-fn are_alike(pictures: [Picture], tone: Tone) -> Bool {
+fn are_alike(pictures: [Picture], tone: Tone, allowance: F64) -> Bool {
   // The darkest quarter are left out, so that a stray tick doesn't put its whole letter in doubt.
   count = pictures.size - pictures.size / 4
   sharp = pictures.sorted_by(picture => picture.sum())[..count].map(without_smudge)
@@ -220,7 +220,7 @@ fn are_alike(pictures: [Picture], tone: Tone) -> Bool {
   noise = 0.6 * quantile(variation(sharp), 0.25)
   (usual, varied) = (mean_picture(soft), variation(soft))
   beyond_ink = List.filled_by(samples.size, at => varied[at] - tone.ink_variation * usual[at])
-  darkest_tenth(beyond_ink) < max(tone.print_variation, noise)
+  darkest_tenth(beyond_ink) < max(allowance, noise)
 }
 
 // Takes off the even gray that an eraser leaves.

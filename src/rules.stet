@@ -76,5 +76,5 @@ spec fn reason_for(bubbles: [Measure], writer: Writer) -> u8 {
 }
 
 spec fn is_stroke(bubble: Measure) -> Bool {
-  bubble.peak >= 150 and bubble.darkness >= 25 and bubble.darkness * 100 < bubble.peak * 45
+  bubble.peak >= 130 and bubble.darkness >= 25 and bubble.darkness * 100 < bubble.peak * 45
 }

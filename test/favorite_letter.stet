@@ -1,6 +1,6 @@
 // Reads random sheets from students who favor one letter, anywhere from slightly to always. Every
-// mark has to be kept, and nothing that's printed may be answered. An argument sets the number of
-// sheets.
+// mark has to be kept, and nothing that's printed may be answered. The arguments are the number of
+// sheets and the first seed.
 
 import random { Rng }
 import /simulator/conditions { between }
@@ -14,10 +14,18 @@ import /src/template { Bubble }
 // How a student marks a bubble. A dot has a width, which may be as large as the ring's.
 type Shape = fill | tick | neat_tick | dot(F64)
 
-// These sheets are always read. A mark on 2114 is lost if the print is learned from marked bubbles.
-// The others are refused if dark pencil can draw the search away from a pale ring.
-const hard_seeds: List<Int> = [
-  2114, 382, 703, 707, 714, 721, 1112, 1990, 2047, 2072, 2102, 2614, 3084, 3141, 3167,
+// These sheets are always read.
+const hard_seeds: List<Int> = lost_to_print + hidden_by_bold_letters + pale_rings
+
+// A mark is lost if the print is learned from marked bubbles.
+const lost_to_print: List<Int> = [2114]
+
+// A bold black letter hides most of each light tick.
+const hidden_by_bold_letters: List<Int> = [51128, 51138, 52819]
+
+// These are refused if dark pencil can draw the search away from a pale ring.
+const pale_rings: List<Int> = [
+  382, 703, 707, 714, 721, 1112, 1990, 2047, 2072, 2102, 2614, 3084, 3141, 3167,
 ]
 
 fn random_form(edit rng: Rng) -> Form {
@@ -105,13 +113,15 @@ fn count_misread(seed: Int) -> Int {
 }
 
 fn main() -> u8 {
-  sheets = match Env.args() {
-    [count] => count.to_int() else panic("the argument is a number of sheets")
-    else => 200
+  (sheets, first_seed) = match Env.args().map(arg => arg.to_int()) {
+    [] => (200, 0)
+    [some(count), some(seed)] => (count, seed)
+    else => panic("the arguments are a number of sheets and the first seed")
   }
 
   var failed = 0, refused = 0
-  seeds = List.filled_by(sheets, seed => seed) + hard_seeds.filter(seed => seed >= sheets)
+  drawn = List.filled_by(sheets, at => first_seed + at)
+  seeds = drawn + hard_seeds.filter(seed => not drawn.has(seed))
   for seed in seeds {
     misread = count_misread(seed) catch problem {
       refused += 1
