@@ -1,7 +1,8 @@
 # Notes
 
 ## Open questions
-None.
+- **Is the test for a stroke one of the limits that stay until there are real scans?** It was taken not to be, since it broke rule 5: a light tick among dark fills was ignored as an erasure. Such a tick now goes for review. The limits on darkness haven't moved.
+- **Should a brightened or black-and-white scan be refused?** It's read, though the scanner may have wiped out a light mark, and nothing in the image shows that.
 
 ## Rules that must always hold
 1. Every question gets exactly one status: answered, blank, multiple or doubtful.
@@ -12,7 +13,7 @@ None.
 6. An erasure or the form's own print is never taken for an answer.
 7. A crooked, faint or upside-down scan gives no answer that differs from the paper.
 
-README.md gives the limits of rules 5 and 6, where a scan can't tell pencil from print or from an erasure.
+README.md gives the limits of rules 5 and 6, where a scan has lost a mark, or can't tell it from print or from an erasure.
 
 ## Other rules
 - Only pencil inside a ring counts. A circle drawn around a bubble isn't a mark.
@@ -20,6 +21,9 @@ README.md gives the limits of rules 5 and 6, where a scan can't tell pencil from
 - A mark fills its bubble, and is at least 20% of black, 60% of the writer's usual mark and 45% of their darkest ones.
 - An erasure has no stroke in it, and is under 20% of black and 30% of the usual mark. Anything between that and a mark is doubtful, unless it's under 6% of black.
 - Those limits were chosen on simulated scans, and stay until there are real ones.
+- A bubble is filled if it's at least 55% as dark as its darkest tenth.
+- A bubble has a stroke, whoever wrote it, if its darkest tenth is at least 13% of black, and the whole is at least 2.5% of black and under 45% of that tenth. Some other uneven bubbles count too, more of them from a light writer.
+- A scan is black and white if it has only two grays, and brightened if the paper around most bubbles is pure white. Print may vary more in those.
 - One doubtful bubble makes its whole question doubtful, even beside a good mark.
 - Two marks in a single-choice question are `multiple` if the second is at least 70% as dark as the first, and doubtful if not.
 - A multiple-choice question is answered with all of its marks, and is never `multiple`.
