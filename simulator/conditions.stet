@@ -1,8 +1,10 @@
-// Draws scanners at random, for the scripts in test/.
+// Draws forms and scanners at random, for the scripts in test/.
 
 import random { Rng }
+import ./form { Form }
 import ./scanner { Scanner }
 import /src/geometry { Point }
+import /src/template { Bubble }
 
 // The worst that each fault may be.
 pub data Conditions {
@@ -60,5 +62,29 @@ pub fn random_scanner(edit rng: Rng, worst: Conditions) -> Scanner {
     blur: rng.between(0, worst.blur),
     noise: between(edit rng, 0.0, worst.noise),
     seed: rng.below(1_000_000),
+  }
+}
+
+// Has from 12 to 75 questions of 2 to 5 choices, in circles with or without letters, or in ovals.
+pub fn random_form(edit rng: Rng) -> Form {
+  (columns, rows) = (rng.between(1, 3), rng.between(12, 25))
+  diameter = between(edit rng, 4.2, 5.0)
+  lettered = Form {
+    ..form.grid(35.0 + 45.0 * F64(columns), 40.0 + 7.0 * F64(rows), columns, rows)
+      .with_choices(rng.between(2, 5)),
+    bubble_width: diameter,
+    bubble_height: diameter,
+    kind: if rng.chance(0.3) { :multiple_choice } else { :single_choice },
+  }
+
+  bare = Form {
+    ..lettered,
+    rows: lettered.rows.map(row => row.map(bubble => Bubble { ..bubble, label: 0 })),
+  }
+
+  match rng.below(5) {
+    0 => bare
+    1 => Form { ..bare, bubble_width: 5.2, bubble_height: 3.6 }
+    else => lettered
   }
 }

@@ -3,7 +3,8 @@
 import ./paper { Paper }
 import ./scanner { Scanner }
 import /bubbles
-import /src/output { Answer, Region, Review }
+import /src/output { Answer, Region, Review, answered, blank, doubtful, multiple }
+import /src/template { Kind }
 
 pub data Results { answers: List<Answer>, review: List<Review> }
 
@@ -23,6 +24,17 @@ pub fn Results.keeps(self, question: Int, choice: Int) -> Bool {
   bit = u64(1) << choice
   @answers[question].choices == bit
     or @review.any(item => item.question == question and item.suspects & bit != 0)
+}
+
+// Whether what the caller gets is true to the paper, even if it leaves the question to a person.
+pub fn Results.is_faithful(self, question: Int, marks: u64, kind: Kind) -> Bool {
+  answer = @answers[question]
+  if answer.status == doubtful {
+    return @review.any(item => item.question == question and item.suspects & marks == marks)
+  }
+
+  if kind == :single_choice and marks.count_ones() > 1 { return answer.status == multiple }
+  answer.status == (if marks == 0 { blank } else { answered }) and answer.choices == marks
 }
 
 pub fn Results.count(self, status: u8) -> Int { @answers.count(answer => answer.status == status) }

@@ -5,13 +5,11 @@
 // on the seeds that it starts from, so to tune one, pass others.
 
 import random { Rng }
-import /simulator/conditions { Conditions, between, harsh, ordinary, random_scanner }
-import /simulator/form { Form }
+import /simulator/conditions { Conditions, between, harsh, ordinary, random_form, random_scanner }
 import /simulator/paper { Paper }
 import /simulator/results { Results }
 import /simulator/scanner { Scanner }
-import /src/output { answered, doubtful, multiple }
-import /src/template { Bubble }
+import /src/output { doubtful }
 
 // The darkness of the lightest fill, stroke and print are README.md's limits for each setting.
 // The resolution is for a bubble of 4.6 mm, and a smaller one gets as many pixels.
@@ -40,30 +38,6 @@ fn scanner_for(edit rng: Rng, setting: Setting) -> Scanner {
       white: between(edit rng, 255.0, 300.0),
     }
     :black_and_white => Scanner { ..random_scanner(edit rng, even), threshold: 128 }
-  }
-}
-
-// Has from 12 to 75 questions of 2 to 5 choices, in circles with or without letters, or in ovals.
-fn random_form(edit rng: Rng) -> Form {
-  (columns, rows) = (rng.between(1, 3), rng.between(12, 25))
-  diameter = between(edit rng, 4.2, 5.0)
-  lettered = Form {
-    ..form.grid(35.0 + 45.0 * F64(columns), 40.0 + 7.0 * F64(rows), columns, rows)
-      .with_choices(rng.between(2, 5)),
-    bubble_width: diameter,
-    bubble_height: diameter,
-    kind: if rng.chance(0.3) { :multiple_choice } else { :single_choice },
-  }
-
-  bare = Form {
-    ..lettered,
-    rows: lettered.rows.map(row => row.map(bubble => Bubble { ..bubble, label: 0 })),
-  }
-
-  match rng.below(5) {
-    0 => bare
-    1 => Form { ..bare, bubble_width: 5.2, bubble_height: 3.6 }
-    else => lettered
   }
 }
 
@@ -104,18 +78,6 @@ fn mark(edit paper: Paper, edit rng: Rng, question: Int, pressure: F64, setting:
   Drawn { marks: one, is_plain: false }
 }
 
-// Whether what the caller gets is true to the paper, even if it leaves the question to a person.
-fn is_faithful(results: Results, question: Int, marks: u64, layout: Form) -> Bool {
-  answer = results.answers[question]
-  has_too_many = layout.kind == :single_choice and marks.count_ones() > 1
-  if answer.status == doubtful {
-    return results.review.any(item => item.question == question and item.suspects & marks == marks)
-  }
-
-  if has_too_many { return answer.status == multiple }
-  answer.status == (if marks == 0 { output.blank } else { answered }) and answer.choices == marks
-}
-
 fn Tally.add_sheet(edit self, seed: Int, setting: Setting) {
   var rng = random.new(seed)
   layout = random_form(edit rng)
@@ -143,7 +105,7 @@ fn Tally.add_sheet(edit self, seed: Int, setting: Setting) {
 
   for question, Drawn { marks, is_plain } in drawn {
     answer = results.answers[question]
-    if not is_faithful(results, question, marks, paper.form) {
+    if not results.is_faithful(question, marks, layout.kind) {
       @wrong += 1
       Console.print("{setting.name}, seed {seed}, question {question}: read {answer}, drew {marks}")
     } else if is_plain and answer.status == doubtful {
