@@ -366,3 +366,11 @@ test "light ticks among dark fills are kept" {
 
   expect count_kept(paper, choices) == 100
 }
+
+test "a sheet that slipped by a row is refused, even if the scan is faint and noisy" {
+  var paper = Paper.print(form.grid(80.0, 200.0, 1, 10).without_letters(), 6.0)
+  for question in 0..10 { paper.fill(question, question % 5, 0.9) }
+  (black, noise, seed) = each((190.0, 5.0, 16), (200.0, 5.0, 3), (215.0, 4.0, 5))
+  scanner = Scanner { bow: Point { x: 0.0, y: -8.0 }, black, noise, seed }
+  expect Results.read(paper, scanner) fails :rings_misplaced
+}

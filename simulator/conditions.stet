@@ -4,7 +4,6 @@ import random { Rng }
 import ./form { Form }
 import ./scanner { Scanner }
 import /src/geometry { Point }
-import /src/template { Bubble }
 
 // The worst that each fault may be.
 pub data Conditions {
@@ -77,11 +76,7 @@ pub fn random_form(edit rng: Rng) -> Form {
     kind: if rng.chance(0.3) { :multiple_choice } else { :single_choice },
   }
 
-  bare = Form {
-    ..lettered,
-    rows: lettered.rows.map(row => row.map(bubble => Bubble { ..bubble, label: 0 })),
-  }
-
+  bare = lettered.without_letters()
   match rng.below(5) {
     0 => bare
     1 => Form { ..bare, bubble_width: 5.2, bubble_height: 3.6 }

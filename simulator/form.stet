@@ -49,6 +49,10 @@ pub fn Form.with_choices(self, count: Size) -> Form {
   Form { ..self, rows: @rows.map(row => copy row[..count]) }
 }
 
+pub fn Form.without_letters(self) -> Form {
+  Form { ..self, rows: @rows.map(row => row.map(bubble => Bubble { ..bubble, label: 0 })) }
+}
+
 pub fn Form.corners(self) -> [Point; 4] {
   [
     Point { x: margin, y: margin },
