@@ -28,6 +28,8 @@ pub data Registration {
   degrees: F64,
   // How many pixels a sharp edge is blurred over.
   edge_width: F64,
+  // How much the gray of bare paper varies in the plane.
+  noise: F64,
   // The bubbles of each question.
   sites: List<List<Site>>,
 }
@@ -130,7 +132,10 @@ spec fn is_only_fit(sheet: Registration, trials: [Trial]) -> Bool {
 pub spec fn has_own_sites(sheet: Registration, template: Template) -> Bool {
   sheet.sites.size == template.questions.size and every at, question in template.questions {
     sheet.sites[at].size == question.bubbles.size and every choice, bubble in question.bubbles {
-      identical(sheet.sites[at][choice], find_site(sheet.plane, sheet.grid, sheet.contrast, bubble))
+      identical(
+        sheet.sites[at][choice],
+        find_site(sheet.plane, sheet.grid, sheet.contrast, sheet.noise, bubble),
+      )
     }
   }
 }
@@ -227,6 +232,8 @@ fn fit_rings(template: Template, image: Bitmap, flat: Warp, contrast: F64) -> Re
   claim if result is some(sheet) { has_own_sites(sheet, template) }
 
   plane = image.shrink(place_bubble(template, flat, template.corners[0]).width() / cells_in_bubble)
+  corner_marks = template.corners.map(corner => place_mark(template, flat, corner))
+  noise = sharpness.noise(plane, corner_marks)
   scale = rings.best_scale(plane, some_bubbles(template, flat))
   (width, height) = (template.bubble_width * scale, template.bubble_height * scale)
 
@@ -235,7 +242,7 @@ fn fit_rings(template: Template, image: Bitmap, flat: Warp, contrast: F64) -> Re
     for bubble in question.bubbles {
       expected = Oval.place(flat, bubble.center, width, height)
       offset = rings.best_offset(plane, expected, :wide)
-      if not rings.is_present(plane, expected.moved(offset), contrast) { continue }
+      if not rings.is_present(plane, expected.moved(offset), contrast, noise) { continue }
       shift = Point { x: offset.x * width / 2.0, y: offset.y * height / 2.0 }
       sightings.push(Sighting { point: bubble.center, shift })
     }
@@ -244,18 +251,25 @@ fn fit_rings(template: Template, image: Bitmap, flat: Warp, contrast: F64) -> Re
   bent = try flat.bent_to(sightings, 0.06 * min(width, height))
   grid = Grid { warp: bent, ring_width: width, ring_height: height }
   sites = template.questions.map(
-    question => question.bubbles.map(bubble => find_site(plane, grid, contrast, bubble))
+    question => question.bubbles.map(bubble => find_site(plane, grid, contrast, noise, bubble))
   )
 
-  corner_marks = template.corners.map(corner => place_mark(template, flat, corner))
   edge_width = sharpness.edge_width(plane, corner_marks)
-  Registration { plane, grid, contrast, degrees: degrees_turned(template, flat), edge_width, sites }
+  Registration {
+    plane,
+    grid,
+    contrast,
+    degrees: degrees_turned(template, flat),
+    edge_width,
+    noise,
+    sites,
+  }
 }
 
-fn find_site(plane: Plane, grid: Grid, contrast: F64, bubble: Bubble) -> Site {
+fn find_site(plane: Plane, grid: Grid, contrast: F64, noise: F64, bubble: Bubble) -> Site {
   expected = Oval.place(grid.warp, bubble.center, grid.ring_width, grid.ring_height)
   oval = expected.moved(rings.best_offset(plane, expected, :narrow))
-  Site { oval, label: bubble.label, has_ring: rings.is_present(plane, oval, contrast) }
+  Site { oval, label: bubble.label, has_ring: rings.is_present(plane, oval, contrast, noise) }
 }
 
 fn place_bubble(template: Template, warp: Warp, center: Point) -> Oval {

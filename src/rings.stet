@@ -134,13 +134,16 @@ fn summit(before: F64, best: F64, after: F64) -> F64 {
 
 // Whether there's ink or pencil on at least three quarters of the ring. A circle that only cuts
 // across other rings doesn't have that. `contrast` is the share of light that a corner mark
-// absorbs.
-pub fn is_present(plane: Plane, ring: Oval, contrast: F64) -> Bool {
+// absorbs, and `noise` is in grays.
+pub fn is_present(plane: Plane, ring: Oval, contrast: F64, noise: F64) -> Bool {
   if not ring.is_within(plane) { return false }
 
   // Two circles allow for a ring that's thin, or a little out of true.
   inner = ring.grays_around(plane, 0.95)
   outer = ring.grays_around(plane, 1.05)
   darkest = List.filled_by(inner.size, at => min(inner[at], outer[at]))
-  absorbed(quantile(darkest, 0.75), ring.paper_around(plane, paper_radius)) >= 0.05 * contrast
+  (line, paper) = (quantile(darkest, 0.75), ring.paper_around(plane, paper_radius))
+
+  // In a faint scan, the first test alone would find rings in the noise of bare paper.
+  absorbed(line, paper) >= 0.05 * contrast and paper - line >= 2.0 * noise
 }

@@ -11,6 +11,7 @@ fn card_plane() -> Plane {
 }
 
 const contrast = 0.44
+const noise = 1.4
 
 fn ring_of(question: Int, choice: Int) -> Oval {
   Oval {
@@ -27,7 +28,7 @@ test "a ring is found to within a pixel, empty or filled" {
       expected = ring.moved(error)
       found = expected.moved(best_offset(plane, expected, :wide))
       expect found.center.distance(ring.center) < 1.0
-      expect is_present(plane, found, contrast)
+      expect is_present(plane, found, contrast, noise)
     }
   }
 }
@@ -36,7 +37,12 @@ test "there's no ring on bare paper, between rings or off the image" {
   plane = card_plane()
   for shift in [(0.0, 0.0), (1.4, 1.5), (-1.4, 3.0), (0.0, 4.5), (500.0, 0.0)] {
     expected = ring_of(2, 3).moved(Point { x: shift.0, y: shift.1 })
-    expect not is_present(plane, expected.moved(best_offset(plane, expected, :narrow)), contrast)
+    expect not is_present(
+      plane,
+      expected.moved(best_offset(plane, expected, :narrow)),
+      contrast,
+      noise,
+    )
   }
 }
 

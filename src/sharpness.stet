@@ -1,8 +1,9 @@
-// Measures how blurred a scan is, by the edges of its corner marks.
+// Measures how blurred and how noisy a scan is, by its corner marks.
 
 import ./geometry { Point }
 import ./image { Plane }
 import ./oval { Oval }
+import ./ranks { quantile }
 
 const sides = [
   Point { x: 1.0, y: 0.0 },
@@ -37,4 +38,17 @@ fn total_gray(plane: Plane, marks: [Oval], distance: F64) -> F64 {
   }
 
   total
+}
+
+// Returns how far the gray of bare paper usually is from one point to the next, which is about its
+// standard deviation. A form has to have paper around its marks, but needn't around its rings.
+pub fn noise(plane: Plane, marks: [Oval]) -> F64 {
+  require not marks.is_empty()
+
+  circles = marks.flat_map(mark => [1.6, 1.8, 2.0].map(radius => mark.grays_around(plane, radius)))
+  steps = circles.flat_map(
+    grays => List.filled_by(grays.size - 1, at => (grays[at + 1] - grays[at]).abs())
+  )
+
+  quantile(steps, 0.5)
 }
