@@ -374,3 +374,10 @@ test "a sheet that slipped by a row is refused, even if the scan is faint and no
   scanner = Scanner { bow: Point { x: 0.0, y: -8.0 }, black, noise, seed }
   expect Results.read(paper, scanner) fails :rings_misplaced
 }
+
+test "half a fill in every C is kept" {
+  var paper = printed(form.letter())
+  degrees = each(90.0, 180.0)
+  for question in 0..100 { paper.half_fill(question, 2, degrees, 0.35) }
+  expect count_kept(paper, all_c) == 100
+}

@@ -185,6 +185,16 @@ pub fn Paper.dot(edit self, question: Int, choice: Int, width: F64, darkness: F6
   @disc(center, width / 2.0, darkness * (1.0 + @jitter(0.1)))
 }
 
+// Fills the half of a bubble that lies in a direction, nearly the same way each time.
+pub fn Paper.half_fill(edit self, question: Int, choice: Int, degrees: F64, darkness: F64) {
+  center = @near(@form.center(question, choice), 0.15)
+  toward = Point { x: degrees.to_radians().cos(), y: degrees.to_radians().sin() }
+  radius = @form.bubble_width / 2.0
+  @paint(center, radius, darkness * (1.0 + @jitter(0.1)), 0.0, offset => {
+    min(radius - offset.length(), offset.dot(toward))
+  })
+}
+
 // A careful writer's tick, from a sharp pencil.
 pub fn Paper.neat_tick(edit self, question: Int, choice: Int, darkness: F64) {
   center = @form.center(question, choice)
