@@ -1,11 +1,11 @@
-// Reads random sheets that each have one kind of trouble. A sheet may be refused, and a question
-// may go for review, but no question may be read wrongly or lose a mark.
+// Reads random sheets that each have one kind of trouble. A question may go for review, but none
+// may be read wrongly or lose a mark.
 //
 // The arguments are the number of sheets for each kind, and the first seed.
 
 import random { Rng }
-import /simulator/conditions { Conditions, between, harsh, random_scanner }
-import /simulator/form
+import /simulator/conditions { Conditions, between, harsh, ordinary, random_scanner }
+import /simulator/form { Form }
 import /simulator/paper { Paper }
 import /simulator/results { Results }
 import /simulator/scanner { Scanner }
@@ -13,8 +13,9 @@ import /src/geometry { Point, origin }
 import /src/output { doubtful }
 
 // So that giving up can't pass, this percentage of the questions have to be settled with no review.
-table Trouble | least_settled: Int {
-  slipped     | 5
+table Trouble | least_settled: Int | may_be_refused: Bool {
+  slipped     | 5                  | true
+  one_sided   | 5                  | false
 }
 
 // `marks` has a set of choices for each question.
@@ -68,10 +69,46 @@ fn slipped(edit rng: Rng, seed: Int) -> Sheet {
   Sheet { paper, marks, scanner }
 }
 
+// Has from 12 to 20 questions, with letters.
+fn quiz(edit rng: Rng) -> Form {
+  rows = rng.between(12, 20)
+  form.grid(80.0, 40.0 + 7.0 * F64(rows), 1, rows).with_choices(rng.between(2, 5))
+}
+
+// Prints a form to be scanned at 150 to 300 dpi.
+fn printed(edit rng: Rng, layout: Form, seed: Int) -> Paper {
+  Paper.print(layout, between(edit rng, 150.0, 300.0) / 25.4, between(edit rng, 0.25, 0.9), seed)
+}
+
+fn sharp_scanner(edit rng: Rng) -> Scanner {
+  random_scanner(edit rng, Conditions { ..ordinary, blur: 0 })
+}
+
+// One letter is marked every time, with a half fill or a dot that's always to the same side.
+fn one_sided(edit rng: Rng, seed: Int) -> Sheet {
+  var paper = printed(edit rng, quiz(edit rng), seed)
+  choice = rng.below(paper.form.rows[0].size)
+  (degrees, darkness) = (between(edit rng, 0.0, 360.0), between(edit rng, 0.25, 0.6))
+  toward = Point { x: degrees.to_radians().cos(), y: degrees.to_radians().sin() }
+  (is_half, radius) = (rng.chance(0.5), between(edit rng, 1.15, 2.3))
+  offset = toward.scaled(between(edit rng, 0.5, 1.15))
+  count = paper.form.rows.size
+  for question in 0..count {
+    if is_half {
+      paper.half_fill(question, choice, degrees, darkness)
+    } else {
+      paper.disc(paper.form.center(question, choice).plus(offset), radius, darkness)
+    }
+  }
+
+  Sheet { paper, marks: List.filled(count, u64(1) << choice), scanner: sharp_scanner(edit rng) }
+}
+
 fn Tally.add_sheet(edit self, seed: Int, trouble: Trouble) {
   var rng = random.new(seed)
   Sheet { paper, marks, scanner } = match trouble {
     :slipped => slipped(edit rng, seed)
+    :one_sided => one_sided(edit rng, seed)
   }
 
   @drawn += marks.size
@@ -107,7 +144,9 @@ fn main() -> u8 {
     Console.print(
       "{trouble.name}: {refused} sheets refused; of {drawn} questions, {settled} settled, {wrong} wrong"
     )
-    if wrong > 0 or settled * 100 < drawn * trouble.least_settled { has_passed = false }
+    is_useful =
+      settled * 100 >= drawn * trouble.least_settled and (trouble.may_be_refused or refused == 0)
+    if wrong > 0 or not is_useful { has_passed = false }
   }
 
   if has_passed { 0 } else { 1 }
