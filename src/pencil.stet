@@ -20,8 +20,8 @@ const steps = 7
 // The ring's blur doesn't reach this far in.
 const inner_radius = 0.6
 
-// The middle of a bubble, with points so close that some fall in the gaps of a bold letter.
-const close_samples = points_within(inner_radius, 2 * steps)
+// The whole of a bubble, with points so close that some fall in the gaps of a bold letter.
+const close_samples = points_within(1.0, 2 * steps)
 
 // No printed letter has a solid patch this large and this dark.
 const patch_radius = 0.43
@@ -29,7 +29,7 @@ const patch_darkness = 0.15
 
 // The close samples that are in a patch, for each place that it could be.
 const patches: List<List<Int>> = close_samples
-  .filter(center => center.length() + patch_radius <= inner_radius)
+  .filter(center => center.length() + patch_radius <= 1.0)
   .map(center => indexes_near(close_samples, center, patch_radius))
 
 // It takes this many bubbles to tell what's printed in them from what's written in one.
