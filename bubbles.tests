@@ -381,3 +381,32 @@ test "half a fill in every C is kept" {
   for question in 0..100 { paper.half_fill(question, 2, degrees, 0.35) }
   expect count_kept(paper, all_c) == 100
 }
+
+test "light ticks are kept in white bubbles on a tint" {
+  var paper = printed(card.without_letters())
+  for question in 0..10 {
+    paper.tint_around(question, 0.15)
+    if question % 2 == 0 {
+      paper.neat_tick(question, 2, 0.35)
+    } else {
+      paper.fill(question, 2, 0.8)
+    }
+  }
+
+  expect text_of(paper, askew) == "? C ? C ? C ? C ? C"
+}
+
+test "a light fill in every C is kept on a tint, and still rivals a second mark" {
+  var paper = printed(form.grid(80.0, 180.0, 1, 20))
+  for question in 0..20 {
+    paper.tint_around(question, 0.3)
+    paper.dot(question, 2, 4.6, 0.3)
+    if question % 4 == 0 { paper.dot(question, 0, 4.6, 0.3) }
+  }
+
+  results = Results.read(paper, askew)
+  for question in 0..20 {
+    marks: u64 = if question % 4 == 0 { 0b101 } else { 0b100 }
+    expect results.is_faithful(question, marks, :single_choice)
+  }
+}

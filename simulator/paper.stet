@@ -109,6 +109,23 @@ fn Paper.ring(edit self, center: Point, ink: F64) {
   })
 }
 
+// Prints a gray band behind a question. Its bubbles are left white, as they are on many forms.
+pub fn Paper.tint_around(edit self, question: Int, darkness: F64) {
+  (across, down) = (@form.bubble_width / 2.0, @form.bubble_height / 2.0)
+  centers = @form.rows[question].map(bubble => bubble.center)
+  middle = centers[0].plus(centers[centers.size - 1]).scaled(0.5)
+  half_width = middle.x - centers[0].x + 8.0
+  @paint(middle, half_width, darkness, 0.0, offset => {
+    var depth = min(half_width - offset.x.abs(), form.row_pitch / 2.0 - offset.y.abs())
+    for center in centers {
+      if depth < -1.0 { break }
+      depth = min(depth, -depth_in_oval(middle.plus(offset).minus(center), across, down))
+    }
+
+    depth
+  })
+}
+
 fn depth_in_oval(offset: Point, across: F64, down: F64) -> F64 {
   radii = (offset.x / across).hypot(offset.y / down)
   if radii == 0.0 { min(across, down) } else { offset.length() * (1.0 / radii - 1.0) }
