@@ -16,6 +16,7 @@ import /src/output { doubtful }
 table Trouble | least_settled: Int | may_be_refused: Bool {
   slipped     | 5                  | true
   one_sided   | 5                  | false
+  tinted      | 20                 | true  // A ring may be paler than its tint.
 }
 
 // `marks` has a set of choices for each question.
@@ -23,23 +24,24 @@ data Sheet { paper: Paper, marks: List<u64>, scanner: Scanner }
 
 type Tally { refused: Int = 0, drawn: Int = 0, settled: Int = 0, wrong: Int = 0 }
 
-// Marks most questions once and a few twice. `draw` is given the question and the choice.
-fn mark_all(
-  edit paper: Paper,
-  edit rng: Rng,
-  draw: fn(edit Paper, edit Rng, Int, Int),
-) -> List<u64> {
-  List.filled_by(paper.form.rows.size, question => {
-    choices = List.filled_by(paper.form.rows[question].size, choice => choice)
+// Picks one choice in most questions, and none or two in a few.
+fn pick_marks(edit rng: Rng, layout: Form) -> List<u64> {
+  layout.rows.map(row => {
     count = if rng.chance(0.15) { 0 } else if rng.chance(0.1) { 2 } else { 1 }
-    var marks: u64 = 0
-    for choice in rng.sample(choices, count) {
-      draw(edit paper, edit rng, question, choice)
-      marks |= u64(1) << choice
-    }
-
-    marks
+    rng.sample(List.filled_by(row.size, choice => u64(1) << choice), count).sum()
   })
+}
+
+// Returns the question and the choice of each mark.
+fn each_mark(marks: [u64]) -> List<(Int, Int)> {
+  var found = List<(Int, Int)>()
+  for question, choices in marks {
+    for choice in 0..64 {
+      if (choices >> choice) & 1 == 1 { found.push((question, choice)) }
+    }
+  }
+
+  found
 }
 
 // The feed has moved the grid by about a row or a column, or has left it alone, in a faint and
@@ -48,11 +50,8 @@ fn slipped(edit rng: Rng, seed: Int) -> Sheet {
   lettered = form.grid(80.0, 200.0, 1, rng.between(6, 10)).with_choices(rng.between(2, 5))
   layout = if rng.chance(0.3) { lettered } else { lettered.without_letters() }
   var paper = Paper.print(layout, between(edit rng, 4.0, 6.0), between(edit rng, 0.4, 0.9), seed)
-  marks = mark_all(
-    edit paper,
-    edit rng,
-    (edit page, edit _, question, choice) => page.fill(question, choice, 0.85),
-  )
+  marks = pick_marks(edit rng, layout)
+  for (question, choice) in each_mark(marks) { paper.fill(question, choice, 0.85) }
 
   slip = match rng.below(4) {
     0 => origin
@@ -70,9 +69,9 @@ fn slipped(edit rng: Rng, seed: Int) -> Sheet {
 }
 
 // Has from 12 to 20 questions, with letters.
-fn quiz(edit rng: Rng) -> Form {
+fn quiz(edit rng: Rng, least_choices: Size = 2) -> Form {
   rows = rng.between(12, 20)
-  form.grid(80.0, 40.0 + 7.0 * F64(rows), 1, rows).with_choices(rng.between(2, 5))
+  form.grid(80.0, 40.0 + 7.0 * F64(rows), 1, rows).with_choices(rng.between(least_choices, 5))
 }
 
 // Prints a form to be scanned at 150 to 300 dpi.
@@ -104,16 +103,47 @@ fn one_sided(edit rng: Rng, seed: Int) -> Sheet {
   Sheet { paper, marks: List.filled(count, u64(1) << choice), scanner: sharp_scanner(edit rng) }
 }
 
+// The bubbles are white, on a tint that's behind every row or in bands. The marks may be as light
+// as README.md allows, and mostly in one letter. Each question has an empty bubble.
+fn tinted(edit rng: Rng, seed: Int) -> Sheet {
+  lettered = quiz(edit rng, 3)
+  var paper =
+    printed(edit rng, if rng.chance(0.5) { lettered } else { lettered.without_letters() }, seed)
+  (tint, band) = (between(edit rng, 0.03, 0.3), [1, 5, 100, 100][rng.below(4)])
+  for question in 0..paper.form.rows.size {
+    if question / band % 2 == 0 { paper.tint_around(question, tint) }
+  }
+
+  pressure = if rng.chance(0.5) { 0.3 } else { between(edit rng, 0.3, 0.85) }
+  has_favorite = rng.chance(0.4)
+  marks =
+    pick_marks(edit rng, paper.form).map(picked => if has_favorite { u64(0b100) } else { picked })
+  for (question, choice) in each_mark(marks) {
+    if not has_favorite and rng.chance(0.3) {
+      paper.neat_tick(question, choice, between(edit rng, 0.35, 0.5))
+    } else {
+      paper.fill(question, choice, pressure)
+    }
+  }
+
+  Sheet { paper, marks, scanner: sharp_scanner(edit rng) }
+}
+
 fn Tally.add_sheet(edit self, seed: Int, trouble: Trouble) {
   var rng = random.new(seed)
   Sheet { paper, marks, scanner } = match trouble {
     :slipped => slipped(edit rng, seed)
     :one_sided => one_sided(edit rng, seed)
+    :tinted => tinted(edit rng, seed)
   }
 
   @drawn += marks.size
-  results = Results.read(paper, scanner) catch _ {
+  results = Results.read(paper, scanner) catch problem {
     @refused += 1
+    if not trouble.may_be_refused {
+      Console.print("{trouble.name}, seed {seed}: {problem.message()}")
+    }
+
     return
   }
 
