@@ -9,7 +9,7 @@ import ./marks { Darkness, Measure }
 import ./oval { absorbed }
 import ./ranks { quantile }
 import ./registration { Registration, Site }
-import ./rings { paper_radius }
+import ./surround
 import ./tone { Tone }
 
 // The points at which a bubble is sampled, in radii. They stop just short of the ring's line, but
@@ -93,18 +93,23 @@ pub fn measure(sheet: Registration, tone: Tone) -> List<List<Measure>> {
   claim result.size == sheet.sites.size
   claim every question, sites in sheet.sites {
     result[question].size == sites.size and every choice, site in sites {
-      result[question][choice] == measure_site(sheet, site, learned)
+      result[question][choice] == measure_site(sheet, site, sites, learned)
     }
   }
 
   background = Background.learn(sheet, tone)
-  sheet.sites.map(question => question.map(site => measure_site(sheet, site, background)))
+  sheet.sites.map(question => question.map(site => measure_site(sheet, site, question, background)))
 }
 
-fn measure_site(sheet: Registration, site: Site, background: Background) -> Measure {
+fn measure_site(
+  sheet: Registration,
+  site: Site,
+  question: [Site],
+  background: Background,
+) -> Measure {
   claim if not site.has_ring { not result.is_legible }
 
-  picture = picture_of(sheet, site, background.black)
+  picture = picture_of(sheet, site, question, background.black)
   print = background.lettered.get(site.label) else background.bare_ring
   Measure {
     ..subtract(picture, print, is_legible(sheet, site)),
@@ -121,7 +126,7 @@ fn blackest(sheet: Registration) -> F64 {
   for question in sheet.sites {
     for site in question {
       if is_legible(sheet, site) {
-        black = max(black, quantile(picture_of(sheet, site, 1.0), 0.25))
+        black = max(black, quantile(picture_of(sheet, site, question, 1.0), 0.25))
       }
     }
   }
@@ -129,27 +134,25 @@ fn blackest(sheet: Registration) -> F64 {
   black
 }
 
-fn picture_of(sheet: Registration, site: Site, black: F64) -> Picture {
-  darkness_at(sheet, site, black, samples)
+fn picture_of(sheet: Registration, site: Site, question: [Site], black: F64) -> Picture {
+  darkness_at(sheet, site, question, black, samples)
 }
 
-fn darkness_at(sheet: Registration, site: Site, black: F64, points: [Point]) -> List<F64> {
+fn darkness_at(
+  sheet: Registration,
+  site: Site,
+  question: [Site],
+  black: F64,
+  points: [Point],
+) -> List<F64> {
   claim result.size == points.size
 
-  paper = site.oval.paper_around(sheet.plane, paper_radius)
+  paper = surround.paper_under(sheet, site, question)
   points.map(point => absorbed(sheet.plane.gray_at(site.oval.pixel_at(point)), paper) / black)
 }
 
 fn is_legible(sheet: Registration, site: Site) -> Bool {
-  site.has_ring and not is_covered(sheet, site)
-}
-
-// Whether a blot or a wild fill covers the paper that the bubble is compared with, which would make
-// a mark look lighter than it is.
-fn is_covered(sheet: Registration, site: Site) -> Bool {
-  near = site.oval.paper_around(sheet.plane, paper_radius)
-  far = site.oval.paper_around(sheet.plane, 3.0)
-  absorbed(near, far) >= 0.2 * sheet.contrast
+  site.has_ring and not surround.is_covered(sheet, site)
 }
 
 fn Background.learn(sheet: Registration, tone: Tone) -> Background {
@@ -157,11 +160,11 @@ fn Background.learn(sheet: Registration, tone: Tone) -> Background {
   var unfilled = List<Picture>(), by_label = Map<u8, List<Example>>()
   for question in sheet.sites {
     for site in question {
-      picture = picture_of(sheet, site, black)
+      picture = picture_of(sheet, site, question, black)
       if not (site.has_ring and shows_paper(picture)) { continue }
       unfilled.push(picture)
       if site.label == 0 { continue }
-      close_up = darkness_at(sheet, site, black, close_samples)
+      close_up = darkness_at(sheet, site, question, black, close_samples)
       by_label.get_or_insert(site.label, []).push(Example { picture, close_up })
     }
   }

@@ -14,7 +14,14 @@ import ./template { Bubble, Template }
 import ./warp { Sighting, Warp }
 
 // A bubble, as it was found in the image.
-pub data Site { oval: Oval, label: u8, has_ring: Bool }
+pub data Site {
+  oval: Oval,
+  label: u8,
+  has_ring: Bool,
+  // The gray of the paper just outside the ring, and of the lighter part of what's just inside it.
+  gray_around: F64,
+  gray_inside: F64,
+}
 
 // Where the rings should be. Their size is in the template's units.
 pub data Grid { warp: Warp, ring_width: F64, ring_height: F64 }
@@ -269,7 +276,13 @@ fn fit_rings(template: Template, image: Bitmap, flat: Warp, contrast: F64) -> Re
 fn find_site(plane: Plane, grid: Grid, contrast: F64, noise: F64, bubble: Bubble) -> Site {
   expected = Oval.place(grid.warp, bubble.center, grid.ring_width, grid.ring_height)
   oval = expected.moved(rings.best_offset(plane, expected, :narrow))
-  Site { oval, label: bubble.label, has_ring: rings.is_present(plane, oval, contrast, noise) }
+  Site {
+    oval,
+    label: bubble.label,
+    has_ring: rings.is_present(plane, oval, contrast, noise),
+    gray_around: oval.paper_around(plane, rings.paper_radius),
+    gray_inside: oval.paper_around(plane, 0.65),
+  }
 }
 
 fn place_bubble(template: Template, warp: Warp, center: Point) -> Oval {

@@ -3,7 +3,6 @@
 
 import ./image { Bitmap }
 import ./registration { Registration }
-import ./rings { paper_radius }
 
 // From bubble to bubble, print may vary by `ink_variation` times its own darkness, and by
 // `print_variation` more. Light ticks vary by up to twice that much more. A line may spread by
@@ -20,6 +19,6 @@ pub fn Tone.of(image: Bitmap, sheet: Registration) -> Tone {
   if image.has_two_grays() { return :black_and_white }
 
   sites = sheet.all_sites()
-  on_white = sites.count(site => site.oval.paper_around(sheet.plane, paper_radius) > 254.5)
+  on_white = sites.count(site => site.gray_around > 254.5)
   if on_white * 2 > sites.size { :brightened } else { :gray }
 }
