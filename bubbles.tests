@@ -410,3 +410,17 @@ test "a light fill in every C is kept on a tint, and still rivals a second mark"
     expect results.is_faithful(question, marks, :single_choice)
   }
 }
+
+test "a light fill that spills over its ring is kept among dark ones" {
+  var paper = printed(card)
+  width = each(6.1, 6.2, 6.3, 6.4)
+  for question in 0..10 {
+    if question < 3 {
+      paper.dot(question, 2, width, 0.33)
+    } else {
+      paper.fill(question, question % 5, 0.85)
+    }
+  }
+
+  expect count_kept(paper, [2, 2, 2]) == 3
+}
