@@ -17,6 +17,7 @@ table Trouble | least_settled: Int | may_be_refused: Bool {
   slipped     | 5                  | true
   one_sided   | 5                  | false
   tinted      | 20                 | true  // A ring may be paler than its tint.
+  spilled     | 40                 | false
 }
 
 // `marks` has a set of choices for each question.
@@ -129,12 +130,28 @@ fn tinted(edit rng: Rng, seed: Int) -> Sheet {
   Sheet { paper, marks, scanner: sharp_scanner(edit rng) }
 }
 
+// Among a heavy writer's marks, some are light, and spill over their rings by any amount.
+fn spilled(edit rng: Rng, seed: Int) -> Sheet {
+  var paper = printed(edit rng, quiz(edit rng), seed)
+  marks = pick_marks(edit rng, paper.form)
+  for (question, choice) in each_mark(marks) {
+    if rng.chance(0.25) {
+      paper.dot(question, choice, between(edit rng, 4.6, 7.2), between(edit rng, 0.3, 0.4))
+    } else {
+      paper.fill(question, choice, 0.85)
+    }
+  }
+
+  Sheet { paper, marks, scanner: sharp_scanner(edit rng) }
+}
+
 fn Tally.add_sheet(edit self, seed: Int, trouble: Trouble) {
   var rng = random.new(seed)
   Sheet { paper, marks, scanner } = match trouble {
     :slipped => slipped(edit rng, seed)
     :one_sided => one_sided(edit rng, seed)
     :tinted => tinted(edit rng, seed)
+    :spilled => spilled(edit rng, seed)
   }
 
   @drawn += marks.size
