@@ -424,3 +424,20 @@ test "a light fill that spills over its ring is kept among dark ones" {
 
   expect count_kept(paper, [2, 2, 2]) == 3
 }
+
+test "light fills that run together on a tight form are kept" {
+  rows = List.filled_by(10, row => List.filled_by(5, column => Bubble {
+    center: Point { x: 29.4 + 5.3 * F64(column), y: 31.0 + 5.3 * F64(row) },
+  }))
+
+  var paper = printed(Form { ..card, rows, kind: :multiple_choice })
+  radius = each(3.1, 3.2, 3.3, 3.45)
+  for question in 3..6 {
+    for choice in 1..4 { paper.disc(paper.form.center(question, choice), radius, 0.3) }
+  }
+
+  results = Results.read(paper, askew)
+  for question in 3..6 {
+    expect results.is_faithful(question, 0b01110, :multiple_choice)
+  }
+}

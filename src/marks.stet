@@ -39,7 +39,7 @@ const noise_peak = 150
 const lightest_stroke = 130
 
 // Nothing lighter than this is a mark, and nothing this dark is an erasure, whoever wrote it.
-const lightest_mark = 200
+pub const lightest_mark = 200
 
 // Whether the pencil is spread over the bubble, and not just in a stroke or two.
 fn Measure.is_filled(self) -> Bool { @darkness * 100 >= @peak * 55 }

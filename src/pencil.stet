@@ -111,8 +111,12 @@ fn measure_site(
 
   picture = picture_of(sheet, site, question, background.black)
   print = background.lettered.get(site.label) else background.bare_ring
+  Measure { darkness, peak, .. } = subtract(picture, print)
+  paper = surround.paper_under(sheet, site, question)
   Measure {
-    ..subtract(picture, print, is_legible(sheet, site)),
+    darkness,
+    peak,
+    is_legible: is_legible(sheet, site) and not surround.dims_a_mark(sheet, site, paper, darkness),
     may_be_print: site.label != 0
       and not background.lettered.has(site.label)
       and shows_paper(picture),
@@ -207,7 +211,7 @@ fn without_strokes(examples: [Example], tone: Tone) -> List<Example> {
 
   shared_part = quantile_picture(pictures_of(examples), 0.25)
   allowed = Print.exactly(spread(shared_part.map(darkness => max(darkness, 1.5 * darkness)), tone))
-  examples.filter(example => subtract(example.picture, allowed, true).peak < stroke_peak)
+  examples.filter(example => subtract(example.picture, allowed).peak < stroke_peak)
 }
 
 // Print is the same each time, and handwriting isn't. Light ticks that overlap hide one another's
@@ -291,14 +295,13 @@ fn mean_picture(pictures: [Picture]) -> Picture {
   List.filled_by(samples.size, at => pictures.sum(picture => picture[at]) / F64(pictures.size))
 }
 
-fn subtract(picture: Picture, print: Print, is_legible: Bool) -> Measure {
+fn subtract(picture: Picture, print: Print) -> Measure {
   // Pencil can only darken what the print has left light.
   room = print.usual.sum(darkness => 1.0 - darkness)
   excess = List.filled_by(samples.size, at => picture[at] - print.heavy[at])
   Measure {
     darkness: in_thousandths((picture.sum() - print.usual.sum()) / room),
     peak: in_thousandths(darkest_tenth(excess)),
-    is_legible,
   }
 }
 

@@ -1,6 +1,7 @@
 // Looks at the paper around a bubble. Pencil is measured against that, which is only right if it's
 // the same as the paper under the pencil.
 
+import ./marks { Darkness, lightest_mark }
 import ./oval { absorbed }
 import ./registration { Registration, Site }
 
@@ -27,6 +28,15 @@ fn is_on_tint(sheet: Registration, site: Site) -> Bool {
 // Whether a blot or a wild fill covers the paper that the bubble is compared with, which would make
 // a mark look lighter than it is.
 pub fn is_covered(sheet: Registration, site: Site) -> Bool {
-  far = site.oval.paper_around(sheet.plane, 3.0)
-  absorbed(site.gray_around, far) >= 0.2 * sheet.contrast
+  absorbed(site.gray_around, site.oval.paper_around(sheet.plane, 3.0)) >= 0.2 * sheet.contrast
+}
+
+// Whether a bubble that measured too light for a mark would plainly be one against the paper
+// farther out. A fill that just spills over its ring does that, without covering the paper.
+pub fn dims_a_mark(sheet: Registration, site: Site, paper: F64, darkness: Darkness) -> Bool {
+  // On a tight form, the neighbors' fills may have spilled over the nearer circle.
+  darkness < lightest_mark and [3.0, 6.0].any(radius => {
+    veil = absorbed(paper, site.oval.paper_around(sheet.plane, radius)) / sheet.contrast
+    F64(darkness) / 1000.0 + veil >= 0.25
+  })
 }
