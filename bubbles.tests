@@ -441,3 +441,11 @@ test "light fills that run together on a tight form are kept" {
     expect results.is_faithful(question, 0b01110, :multiple_choice)
   }
 }
+
+test "the shadow of a fold isn't an answer, or a second mark" {
+  var paper = printed(form.grid(80.0, 180.0, 1, 20))
+  for question in 0..20 by 2 { paper.fill(question, 0, 0.35) }
+  question = each(8, 9)
+  paper.crease(paper.form.center(question, 2), 60.0, 1.5, 0.5)
+  expect Results.read(paper, askew).answers[question].status == doubtful
+}

@@ -226,6 +226,17 @@ pub fn Paper.fade(edit self, remaining: F64) {
   for edit light in @dots { light = 1.0 - (1.0 - light) * remaining }
 }
 
+// Casts the soft shadow of a fold right across the page. It fades as a bell curve does, whose
+// standard deviation is `spread`.
+pub fn Paper.crease(edit self, through: Point, degrees: F64, spread: F64, darkness: F64) {
+  along = Point { x: degrees.to_radians().cos(), y: degrees.to_radians().sin() }
+  for at in 0..@dots.size {
+    dot = Point { x: F64(at % @columns) + 0.5, y: F64(at / @columns) + 0.5 }
+    away = along.cross(dot.scaled(1.0 / @dots_per_mm).minus(through)) / spread
+    @dots[at] *= 1.0 - darkness * (-away * away / 2.0).exp()
+  }
+}
+
 // Leaves a circle of bare paper, as a tear or correction fluid does.
 pub fn Paper.white_out(edit self, center: Point, radius: F64) {
   for y in @span(center.y, radius, @dots.size / @columns) {
