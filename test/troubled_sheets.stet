@@ -18,6 +18,7 @@ table Trouble | least_settled: Int | may_be_refused: Bool {
   one_sided   | 5                  | false
   tinted      | 20                 | true  // A ring may be paler than its tint.
   spilled     | 40                 | false
+  creased     | 50                 | false
 }
 
 // `marks` has a set of choices for each question.
@@ -145,6 +146,25 @@ fn spilled(edit rng: Rng, seed: Int) -> Sheet {
   Sheet { paper, marks, scanner: sharp_scanner(edit rng) }
 }
 
+// The shadow of a fold passes near a bubble, along the rows or at any angle.
+fn creased(edit rng: Rng, seed: Int) -> Sheet {
+  lettered = quiz(edit rng)
+  var paper =
+    printed(edit rng, if rng.chance(0.5) { lettered } else { lettered.without_letters() }, seed)
+  marks = pick_marks(edit rng, paper.form)
+  pressure = between(edit rng, 0.3, 0.6)
+  for (question, choice) in each_mark(marks) { paper.fill(question, choice, pressure) }
+
+  miss = Point { x: between(edit rng, -1.0, 1.0), y: between(edit rng, -1.0, 1.0) }
+  paper.crease(
+    paper.form.center(rng.below(marks.size), 1).plus(miss),
+    if rng.chance(0.3) { 0.0 } else { between(edit rng, 0.0, 180.0) },
+    between(edit rng, 0.5, 3.0),
+    between(edit rng, 0.1, 0.6),
+  )
+  Sheet { paper, marks, scanner: sharp_scanner(edit rng) }
+}
+
 fn Tally.add_sheet(edit self, seed: Int, trouble: Trouble) {
   var rng = random.new(seed)
   Sheet { paper, marks, scanner } = match trouble {
@@ -152,6 +172,7 @@ fn Tally.add_sheet(edit self, seed: Int, trouble: Trouble) {
     :one_sided => one_sided(edit rng, seed)
     :tinted => tinted(edit rng, seed)
     :spilled => spilled(edit rng, seed)
+    :creased => creased(edit rng, seed)
   }
 
   @drawn += marks.size
