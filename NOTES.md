@@ -20,6 +20,7 @@ README.md gives the limits of rules 5 and 6, where a scan has lost a mark, or ca
 - The sheet's black is that of its corner marks, or of its darkest fill if that's darker.
 - Pencil is measured against the paper just outside its ring. If any bubble of the question is lighter inside than around, as on a tinted form, the paper is taken to be that much lighter.
 - A bubble is illegible if the paper just outside it is darker than that farther out by 20% of black. So is one that measures under 20%, but 25% or more against the paper farther out.
+- A dark bubble is also illegible if its darkness runs on in a straight line past both sides of its ring, as a fold's shadow does. Fills that run together on a tight form can do that too.
 - A mark fills its bubble, and is at least 20% of black, 60% of the writer's usual mark and 45% of their darkest ones.
 - An erasure has no stroke in it, and is under 20% of black and 30% of the usual mark. Anything between that and a mark is doubtful, unless it's under 6% of black.
 - Those limits were chosen on simulated scans, and stay until there are real ones.

@@ -112,11 +112,12 @@ fn measure_site(
   picture = picture_of(sheet, site, question, background.black)
   print = background.lettered.get(site.label) else background.bare_ring
   Measure { darkness, peak, .. } = subtract(picture, print)
-  paper = surround.paper_under(sheet, site, question)
   Measure {
     darkness,
     peak,
-    is_legible: is_legible(sheet, site) and not surround.dims_a_mark(sheet, site, paper, darkness),
+    is_legible: is_legible(sheet, site)
+      and not surround.dims_a_mark(sheet, site, question, darkness)
+      and not surround.is_crossed(sheet, site, background.black, darkness),
     may_be_print: site.label != 0
       and not background.lettered.has(site.label)
       and shows_paper(picture),

@@ -1,9 +1,30 @@
 // Looks at the paper around a bubble. Pencil is measured against that, which is only right if it's
 // the same as the paper under the pencil.
 
+import math { tau }
+import ./geometry { Point }
 import ./marks { Darkness, lightest_mark }
 import ./oval { absorbed }
 import ./registration { Registration, Site }
+
+// Points on a straight line through a bubble, in radii, on both sides of its ring. A shadow keeps
+// `share` of the bubble's darkness all along it.
+data Line { points: List<Point>, share: F64 }
+
+// A line that misses the center crosses bare paper even between two fills that touch. But it can
+// miss a narrow shadow too, whose middle is darker than the bubble is on average.
+const lines: List<Line> = at_every_angle(0.6, 0.45) + at_every_angle(0.0, 1.1)
+
+fn at_every_angle(y: F64, share: F64) -> List<Line> {
+  level = [1.1, 1.4, 1.7, 2.0, 2.5].flat_map(x => [Point { x, y }, Point { x: -x, y }])
+  List.filled_by(48, step => {
+    angle = tau * F64(step) / 48.0
+    Line {
+      points: level.map(point => point.times(Point { x: angle.cos(), y: angle.sin() })),
+      share,
+    }
+  })
+}
 
 // Returns the gray that a bubble would have inside if it were bare. Many forms have white bubbles
 // on a tint. A fill hides that, so it's learned from all the bubbles of the question.
@@ -33,10 +54,22 @@ pub fn is_covered(sheet: Registration, site: Site) -> Bool {
 
 // Whether a bubble that measured too light for a mark would plainly be one against the paper
 // farther out. A fill that just spills over its ring does that, without covering the paper.
-pub fn dims_a_mark(sheet: Registration, site: Site, paper: F64, darkness: Darkness) -> Bool {
+pub fn dims_a_mark(sheet: Registration, site: Site, question: [Site], darkness: Darkness) -> Bool {
+  paper = paper_under(sheet, site, question)
+
   // On a tight form, the neighbors' fills may have spilled over the nearer circle.
   darkness < lightest_mark and [3.0, 6.0].any(radius => {
     veil = absorbed(paper, site.oval.paper_around(sheet.plane, radius)) / sheet.contrast
     F64(darkness) / 1000.0 + veil >= 0.25
   })
+}
+
+// Whether what measured dark enough for a mark runs on past the ring both ways, as the shadow of a
+// fold does. `black` is the share of light that a darkness of 1,000 absorbs.
+pub fn is_crossed(sheet: Registration, site: Site, black: F64, darkness: Darkness) -> Bool {
+  inside = black * F64(darkness) / 1000.0
+  darkness >= lightest_mark and lines.any(line => line.points.all(point => {
+    absorbed(sheet.plane.gray_at(site.oval.pixel_at(point)), site.gray_around)
+      >= line.share * inside
+  }))
 }

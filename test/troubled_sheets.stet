@@ -21,6 +21,9 @@ table Trouble | least_settled: Int | may_be_refused: Bool {
   creased     | 50                 | false
 }
 
+// These are always read. Their shadows are missed by any line that passes beside a bubble's center.
+const hard_creases = [2571, 21453, 31191]
+
 // `marks` has a set of choices for each question.
 data Sheet { paper: Paper, marks: List<u64>, scanner: Scanner }
 
@@ -208,6 +211,10 @@ fn main() -> u8 {
   for trouble in Trouble.all {
     var tally = Tally {}
     for seed in first_seed..first_seed + sheets { tally.add_sheet(seed, trouble) }
+    if trouble == :creased {
+      for seed in hard_creases { tally.add_sheet(seed, trouble) }
+    }
+
     Tally { refused, drawn, settled, wrong } = tally
     Console.print(
       "{trouble.name}: {refused} sheets refused; of {drawn} questions, {settled} settled, {wrong} wrong"
