@@ -28,9 +28,11 @@ const patch_radius = 0.43
 const patch_darkness = 0.15
 
 // The close samples that are in a patch, for each place that it could be.
-const patches: List<List<Int>> = close_samples
+const patches: List<List<CloseIndex>> = close_samples
   .filter(center => center.length() + patch_radius <= 1.0)
-  .map(center => indexes_near(close_samples, center, patch_radius))
+  .map(center => indexes_near(close_samples, center, patch_radius).map(at => CloseIndex(at)))
+
+type CloseIndex = Int where 0 <= it < close_samples.size
 
 // It takes this many bubbles to tell what's printed in them from what's written in one.
 const least_examples = 3
