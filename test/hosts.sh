@@ -43,3 +43,23 @@ coarse.pgm: the scan is too blurred, or has under 12 pixels across a bubble
 short.pgm: the file is cut short
 expected: not a binary PGM file
 END
+
+# A sheet isn't lost unnoticed, whether it's the second in its file or its answers can't be written.
+cat scan.pgm scan.pgm > two.pgm
+status=0
+./read_sheet two.pgm > printed 2> errors || status=$?
+test "$status" = 1
+test ! -s printed
+echo "two.pgm: the file goes on after its image" | diff - errors
+
+if [ -e /dev/full ]; then
+  status=0
+  ./read_sheet scan.pgm > /dev/full 2> errors || status=$?
+  test "$status" = 1
+  echo "read_sheet: the answers couldn't be written" | diff - errors
+fi
+
+# Some programs end the file with a newline.
+echo >> scan.pgm
+./read_sheet scan.pgm > printed
+sed 's/, near pixel.*//' printed | diff expected -
