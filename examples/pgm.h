@@ -20,6 +20,13 @@ static inline int64_t pgm_number(FILE *file) {
   return isspace(c) && number <= INT32_MAX ? number : -1;
 }
 
+// A PGM file may hold several images, and the sheets after the first would be lost.
+static inline bool pgm_has_more(FILE *file) {
+  int c = getc(file);
+  while (isspace(c)) c = getc(file);
+  return c != EOF;
+}
+
 static inline const char *read_pgm(FILE *file, bubbles_Image *image) {
   if (getc(file) != 'P' || getc(file) != '5') return "not a binary PGM file";
   int64_t width = pgm_number(file);
@@ -29,9 +36,10 @@ static inline const char *read_pgm(FILE *file, bubbles_Image *image) {
   size_t size = (size_t)width * (size_t)height;
   uint8_t *pixels = malloc(size);
   if (!pixels) return "too large for memory";
-  if (fread(pixels, 1, size, file) != size) {
+  bool is_short = fread(pixels, 1, size, file) != size;
+  if (is_short || pgm_has_more(file)) {
     free(pixels);
-    return "the file is cut short";
+    return is_short ? "the file is cut short" : "the file goes on after its image";
   }
 
   *image = (bubbles_Image){.pixels = {pixels, size}, .width = width, .height = height, .stride = width};

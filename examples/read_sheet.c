@@ -2,7 +2,7 @@
 //
 //   read_sheet SCAN.pgm...
 //
-// It exits with 0 if every sheet was read, and with 1 if any wasn't.
+// It exits with 0 if every sheet was read and printed, and with 1 if any wasn't.
 #include <inttypes.h>
 #include <stdio.h>
 #include <stdlib.h>
@@ -91,6 +91,11 @@ int main(int argc, char **argv) {
   int status = 0;
   for (int at = 1; at < argc; at++) {
     if (!read_file(&form, argv[at])) status = 1;
+  }
+
+  if (fflush(stdout) != 0 || ferror(stdout)) {
+    fputs("read_sheet: the answers couldn't be written\n", stderr);
+    return 1;
   }
   return status;
 }
