@@ -2,7 +2,13 @@
 
 ## Open questions
 - **Is the test for a stroke one of the limits that stay until there are real scans?** It was taken not to be, since it broke rule 5: a light tick among dark fills was ignored as an erasure. Such a tick now goes for review. The limits on darkness haven't moved.
-- **Should a brightened or black-and-white scan be refused?** It's read, though the scanner may have wiped out a light mark, and nothing in the image shows that.
+- **Should a brightened or black-and-white scan be refused?** It's read, though the scanner may have wiped out a light mark, and nothing in the image shows that. In black and white, it may wipe out one of two similar marks, so that the other is answered, against rule 2.
+- **Should a circled bubble go for review?** A circle on or around the ring is usually read as blank, so a student who circles every answer scores nothing, and nobody is told. Reviewing those would also review stray pencil near a ring.
+- **Should a small light fill or a very thin tick go for review?** Among dark fills, a 3 mm fill of darkness 35% is sometimes ignored, and so is a tick that's as light and 0.2 mm wide. Keeping them would move the limits that stay until there are real scans, and review more erasures.
+- **Should a very neat cross or dash in every bubble of one letter go for review?** It's taken for print, and read as blank. Only a scan of an untouched form, passed with the template, could settle that.
+- **May a template leave out some of the form's rings?** It's accepted, but a feed that slips by a row then gives each question its neighbor's answer, against rule 7. README.md says to list them all. The alternative is to refuse any sheet that has rings just beyond the template's.
+- **Should a form be refused if its mirror image fits too?** It's read, so a mirrored scan of it gives reversed answers. Refusing it would rule out a centered grid with no orientation mark, or with a logo across from that mark.
+- **Should bubbles that are printed with a shaded inside be supported?** Shading of 20% or more is read as a fill, against rule 6. The template would have to say that it's there, since it looks like a sheet with every bubble filled.
 
 ## Rules that must always hold
 1. Every question gets exactly one status: answered, blank, multiple or doubtful.
@@ -13,7 +19,7 @@
 6. An erasure or the form's own print is never taken for an answer.
 7. A crooked, faint or upside-down scan gives no answer that differs from the paper.
 
-README.md gives the limits of rules 5 and 6, where a scan has lost a mark, or can't tell it from print or from an erasure.
+README.md gives the limits of rules 2, 5, 6 and 7, where a scan has lost a mark, can't tell it from print or from an erasure, or fits the template in the wrong place.
 
 ## Other rules
 - Only pencil inside a ring counts. A circle drawn around a bubble isn't a mark.
