@@ -8,7 +8,7 @@
 - **Should a very neat cross or dash in every bubble of one letter go for review?** It's taken for print, and read as blank. Only a scan of an untouched form, passed with the template, could settle that.
 - **May a template leave out some of the form's rings?** It's accepted, but a feed that slips by a row then gives each question its neighbor's answer, against rule 7. README.md says to list them all. The alternative is to refuse any sheet that has rings just beyond the template's.
 - **Should a form be refused if its mirror image fits too?** It's read, so a mirrored scan of it gives reversed answers. Refusing it would rule out a centered grid with no orientation mark, or with a logo across from that mark.
-- **Should bubbles that are printed with a shaded inside be supported?** Shading of 20% or more is read as a fill, against rule 6. The template would have to say that it's there, since it looks like a sheet with every bubble filled.
+- **Should bubbles that are printed with a shaded inside be supported?** Shading of 20% or more can be read as a fill, against rule 6. The template would have to say that it's there, since it looks like a sheet with every bubble filled.
 
 ## Rules that must always hold
 1. Every question gets exactly one status: answered, blank, multiple or doubtful.

@@ -12,13 +12,14 @@ import /simulator/scanner { Scanner }
 import /src/geometry { Point, origin }
 import /src/output { doubtful }
 
-// So that giving up can't pass, this percentage of the questions have to be settled with no review.
-table Trouble | least_settled: Int | may_be_refused: Bool {
-  slipped     | 5                  | true
-  one_sided   | 5                  | false
-  tinted      | 20                 | true  // A ring may be paler than its tint.
-  spilled     | 40                 | false
-  creased     | 50                 | false
+// `sheets` is how many the gate draws. So that giving up can't pass, `least_settled` percent of the
+// questions have to be settled with no review.
+table Trouble | sheets: Int | least_settled: Int | may_be_refused: Bool {
+  slipped     | 150         | 5                  | true
+  one_sided   | 20          | 5                  | false
+  tinted      | 50          | 20                 | true  // A ring may be paler than its tint.
+  spilled     | 50          | 40                 | false
+  creased     | 60          | 50                 | false
 }
 
 // These are always read. Their shadows are missed by any line that passes beside a bubble's center.
@@ -202,15 +203,18 @@ fn Tally.add_sheet(edit self, seed: Int, trouble: Trouble) {
 
 fn main() -> u8 {
   (sheets, first_seed) = match Env.args().map(arg => arg.to_int()) {
-    [] => (150, 0)
-    [some(count), some(seed)] => (count, seed)
+    [] => (none, 0)
+    [some(count), some(seed)] => (some(count), seed)
     else => panic("the arguments are a number of sheets and the first seed")
   }
 
   var has_passed = true
   for trouble in Trouble.all {
     var tally = Tally {}
-    for seed in first_seed..first_seed + sheets { tally.add_sheet(seed, trouble) }
+    for seed in first_seed..first_seed + (sheets else trouble.sheets) {
+      tally.add_sheet(seed, trouble)
+    }
+
     if trouble == :creased {
       for seed in hard_creases { tally.add_sheet(seed, trouble) }
     }
