@@ -449,3 +449,81 @@ test "the shadow of a fold isn't an answer, or a second mark" {
   paper.crease(paper.form.center(question, 2), 60.0, 1.5, 0.5)
   expect Results.read(paper, askew).answers[question].status == doubtful
 }
+
+// Whether the question is up for review for a partial mark, with this choice as a suspect.
+fn shows_circle(results: Results, question: Int, choice: Int) -> Bool {
+  results.review.any(item => {
+    item.question == question
+      and item.reason == output.partial_mark
+      and (item.suspects >> choice) & 1 == 1
+  })
+}
+
+test "a circle on or around a ring goes for review" {
+  var paper = printed(form.letter())
+  width = each(4.6, 5.2, 6.8)
+  for question in 0..100 {
+    paper.circle(question, question * question % 7 % 5, width, 0.65)
+  }
+
+  results = Results.read(paper, askew)
+  for question in 0..100 {
+    expect shows_circle(results, question, question * question % 7 % 5)
+  }
+}
+
+test "a circle around every C goes for review, even in a faint scan that's upside down" {
+  var paper = printed(form.letter())
+  for question in 0..100 { paper.circle(question, 2, 5.2, 0.65) }
+  results = Results.read(paper, Scanner { degrees: 181.0, black: 120.0 })
+  for question in 0..100 { expect shows_circle(results, question, 2) }
+}
+
+test "a circle puts its own question in doubt, even beside a good fill, and no other" {
+  var paper = printed(form.letter())
+  for question in 0..10 { paper.circle(question, (question + 1) % 5, 5.2, 0.65) }
+  for question in 5..100 { paper.fill(question, question % 5, 0.65) }
+  results = Results.read(paper, askew)
+  for question in 0..10 { expect shows_circle(results, question, (question + 1) % 5) }
+
+  for question in 10..100 {
+    expect results.answers[question] == Answer { status: answered, choices: 1 << (question % 5) }
+  }
+}
+
+test "a fill that's circled too is answered" {
+  var paper = printed(card)
+  width = each(4.6, 5.2, 6.9)
+  for question in 0..10 {
+    paper.fill(question, question % 5, 0.65)
+    paper.circle(question, question % 5, width, 0.65)
+  }
+
+  expect text_of(paper, askew) == "A B C D E A B C D E"
+}
+
+test "heavy rings and the cells of a table aren't circles" {
+  var paper = printed(form.letter())
+  has_cells = each(false, true)
+  for question in 0..100 {
+    if has_cells {
+      paper.cells_around(question, 0.2, 0.7)
+    } else {
+      for choice in 0..5 {
+        paper.hoop(paper.form.center(question, choice), 4.6, 0.45, 1.0)
+      }
+    }
+  }
+
+  for question in 0..100 by 2 { paper.fill(question, question % 5, 0.65) }
+  results = Results.read(paper, askew)
+  for question in 0..100 {
+    expect results.is_faithful(
+      question,
+      if question % 2 == 0 { 1 << (question % 5) } else { 0 },
+      :single_choice,
+    )
+  }
+
+  expect (results.count(answered), results.count(blank)) == (50, 50)
+}

@@ -221,6 +221,28 @@ pub fn Paper.neat_tick(edit self, question: Int, choice: Int, darkness: F64) {
   @line([start, bottom, end], 0.35, darkness * (1.0 + @jitter(0.1)))
 }
 
+// Draws a round line, whose `width` is measured to the middle of it, as a ring's is.
+pub fn Paper.hoop(edit self, center: Point, width: F64, line: F64, darkness: F64) {
+  @paint(center, width / 2.0 + line, darkness, 0.0, offset => {
+    line / 2.0 - (offset.length() - width / 2.0).abs()
+  })
+}
+
+// A careful writer's circle around a bubble.
+pub fn Paper.circle(edit self, question: Int, choice: Int, width: F64, darkness: F64) {
+  @hoop(@near(@form.center(question, choice), 0.2), width, 0.5, darkness)
+}
+
+// Prints a table's cell around each bubble of a question.
+pub fn Paper.cells_around(edit self, question: Int, line: F64, darkness: F64) {
+  (across, down) = (form.choice_pitch / 2.0, form.row_pitch / 2.0)
+  for center in @form.rows[question].map(bubble => bubble.center) {
+    @paint(center, down + line, darkness, 0.0, offset => {
+      line / 2.0 - max(offset.x.abs() - across, offset.y.abs() - down).abs()
+    })
+  }
+}
+
 // Lightens all that's on the paper so far, as a printer that's short of toner would have.
 pub fn Paper.fade(edit self, remaining: F64) {
   for edit light in @dots { light = 1.0 - (1.0 - light) * remaining }
