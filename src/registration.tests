@@ -114,3 +114,10 @@ test "a square form is read in each quarter turn, unless a doodle makes a second
   paper.disc(Point { x, y }, 2.5, 0.7)
   expect register_as(paper.form, paper, scanner) fails :orientation_unknown
 }
+
+test "a ring is found inside a pencil circle of any size" {
+  var paper = Paper.print(card, 8.0, ink: each(0.3, 0.7))
+  width = each(5.8, 6.0, 6.2, 6.4, 6.6)
+  for question in 0..10 { paper.circle(question, question % 5, width, 0.65) }
+  expect_lined_up(paper, Scanner { degrees: 2.0 })
+}

@@ -8,6 +8,9 @@ import ./ranks { quantile }
 // There's paper this far from a bubble's center, between it and its neighbors.
 pub const paper_radius = 1.35
 
+// There's paper this far from an unfilled bubble's center, between its letter and its ring.
+pub const inside_radius = 0.65
+
 // The search is on a grid with this many steps in a radius.
 const steps = 8
 
@@ -25,6 +28,7 @@ type Step = (Offset, Offset)
 
 const ring_quarters = quarters_of(circle_on_grid(F64(steps)))
 const paper_steps = circle_on_grid(paper_radius * F64(steps))
+const inside_steps = circle_on_grid(inside_radius * F64(steps))
 
 fn circle_on_grid(radius: F64) -> List<Step> {
   var points = List<Step>()
@@ -77,10 +81,12 @@ fn scores_around(plane: Plane, expected: Oval, search: Search) -> List<F64> {
   }
 
   papers = circle_means(patch, side, paper_steps)
+  insides = circle_means(patch, side, inside_steps)
   var scores = copy papers
   for quarter in ring_quarters {
     for at, gray in circle_means(patch, side, quarter) {
-      scores[at] = min(scores[at], papers[at] - gray)
+      // Pencil may lie on the paper outside, so the paper inside counts too, at half its worth.
+      scores[at] = min(scores[at], max(papers[at] - gray, (insides[at] - gray) / 2.0))
     }
   }
 
@@ -143,7 +149,14 @@ pub fn is_present(plane: Plane, ring: Oval, contrast: F64, noise: F64) -> Bool {
   outer = ring.grays_around(plane, 1.05)
   darkest = List.filled_by(inner.size, at => min(inner[at], outer[at]))
   (line, paper) = (quantile(darkest, 0.75), ring.paper_around(plane, paper_radius))
+  if is_darker(line, paper, contrast, noise) { return true }
 
-  // In a faint scan, the first test alone would find rings in the noise of bare paper.
-  absorbed(line, paper) >= 0.05 * contrast and paper - line >= 2.0 * noise
+  // A pencil circle may lie on that paper. There's still some inside the ring, and farther out.
+  clear = min(ring.paper_around(plane, inside_radius), ring.paper_around(plane, 3.0))
+  is_darker(paper, clear, contrast, noise) and is_darker(line, clear, contrast, noise)
+}
+
+// In a faint scan, the first test alone would find rings in the noise of bare paper.
+fn is_darker(gray: F64, paper: F64, contrast: F64, noise: F64) -> Bool {
+  absorbed(gray, paper) >= 0.05 * contrast and paper - gray >= 2.0 * noise
 }
