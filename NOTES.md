@@ -3,7 +3,6 @@
 ## Open questions
 - **Is the test for a stroke one of the limits that stay until there are real scans?** It was taken not to be, since it broke rule 5: a light tick among dark fills was ignored as an erasure. Such a tick now goes for review. The limits on darkness haven't moved.
 - **Should a brightened or black-and-white scan be refused?** It's read, though the scanner may have wiped out a light mark, and nothing in the image shows that. In black and white, it may wipe out one of two similar marks, so that the other is answered, against rule 2.
-- **Should a circled bubble go for review?** A circle on or around the ring is usually read as blank, so a student who circles every answer scores nothing, and nobody is told. Reviewing those would also review stray pencil near a ring.
 - **Should a small light fill or a very thin tick go for review?** Among dark fills, a 3 mm fill of darkness 35% is sometimes ignored, and so is a tick that's as light and 0.2 mm wide. Keeping them would move the limits that stay until there are real scans, and review more erasures.
 - **Should a very neat cross or dash in every bubble of one letter go for review?** It's taken for print, and read as blank. Only a scan of an untouched form, passed with the template, could settle that.
 - **May a template leave out some of the form's rings?** It's accepted, but a feed that slips by a row then gives each question its neighbor's answer, against rule 7. README.md says to list them all. The alternative is to refuse any sheet that has rings just beyond the template's.
@@ -15,17 +14,19 @@
 2. Two similarly dark marks in a single-choice question are never resolved by guessing.
 3. A sheet whose orientation can't be established produces no answers, and leaves the output untouched.
 4. Every doubtful question is on the review list, once, and nothing else is.
-5. A student's mark is never silently dropped, however often they pick the same letter.
+5. A student's mark or circled answer is never silently dropped, however often they pick the same letter.
 6. An erasure or the form's own print is never taken for an answer.
 7. A crooked, faint or upside-down scan gives no answer that differs from the paper.
 
 README.md gives the limits of rules 2, 5, 6 and 7, where a scan has lost a mark, can't tell it from print or from an erasure, or fits the template in the wrong place.
 
 ## Other rules
-- Only pencil inside a ring counts. A circle drawn around a bubble isn't a mark.
+- A pencil line that runs at least three quarters of the way round a bubble, on its ring or out to one and a half times the ring's width, makes the question doubtful, even beside a good fill. The bubble is a suspect, and the reason is a partial mark, unless the question is illegible. A circle is never an answer, and a properly filled bubble is read as a fill, circled or not.
+- For an oval, that width is its longer one. A circle's line is at least 8% of black, on average over a band that's three eighths of the ring's radius wide, and more in a noisy scan.
+- The form's own lines aren't circles. They're those that nine tenths of the bubbles have around them, and any that run straight past a bubble, level or upright.
 - The sheet's black is that of its corner marks, or of its darkest fill if that's darker.
 - Pencil is measured against the paper just outside its ring. If any bubble of the question is lighter inside than around, as on a tinted form, the paper is taken to be that much lighter.
-- A bubble is illegible if the paper just outside it is darker than that farther out by 20% of black. So is one that measures under 20%, but 25% or more against the paper farther out.
+- A bubble is illegible if the paper just outside it is darker than that farther out by 20% of black, unless a circle around an unfilled bubble explains that. So is one that measures under 20%, but 25% or more against the paper farther out.
 - A dark bubble is also illegible if its darkness runs on in a straight line past both sides of its ring, as a fold's shadow does. Fills that run together on a tight form can do that too.
 - A mark fills its bubble, and is at least 20% of black, 60% of the writer's usual mark and 45% of their darkest ones.
 - An erasure has no stroke in it, and is under 20% of black and 30% of the usual mark. Anything between that and a mark is doubtful, unless it's under 6% of black.

@@ -461,7 +461,7 @@ fn shows_circle(results: Results, question: Int, choice: Int) -> Bool {
 
 test "a circle on or around a ring goes for review" {
   var paper = printed(form.letter())
-  width = each(4.6, 5.2, 6.8)
+  width = each(4.6, 5.2, 6.2, 6.8)
   for question in 0..100 {
     paper.circle(question, question * question % 7 % 5, width, 0.65)
   }
@@ -500,6 +500,19 @@ test "a fill that's circled too is answered" {
   }
 
   expect text_of(paper, askew) == "A B C D E A B C D E"
+}
+
+test "circles go for review even if every bubble has one" {
+  var paper = printed(card.with_choices(1))
+  width = each(5.2, 6.0, 6.8)
+  for question in 0..10 { paper.circle(question, 0, width, 0.65) }
+  expect text_of(paper, askew) == "? ? ? ? ? ? ? ? ? ?"
+}
+
+test "an erased circle is ignored" {
+  var paper = printed(card)
+  for question in 0..10 { paper.circle(question, 2, 4.6 + 0.25 * F64(question), 0.12) }
+  expect text_of(paper, askew) == "- - - - - - - - - -"
 }
 
 test "heavy rings and the cells of a table aren't circles" {

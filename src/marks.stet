@@ -15,6 +15,8 @@ pub data Measure {
   is_legible: Bool = true,
   // True if the bubble's letter couldn't be subtracted, and might be all that's there.
   may_be_print: Bool = false,
+  // True if a pencil line runs around the bubble, on its ring or outside it.
+  is_circled: Bool = false,
 }
 
 pub data Writer {
@@ -28,7 +30,7 @@ pub type Verdict =
   | empty  // It's untouched, or was erased.
   | mark
   | faint    // It's too dark for an erasure, and too light for a mark.
-  | partial  // It has a tick, a cross, a dot or a stray line, or what may be print.
+  | partial  // It has a tick, a cross, a dot, a circle or a stray line, or what may be print.
   | illegible
 
 // Anything lighter than these can be the scanner's noise, or what's left of the print.
@@ -102,13 +104,16 @@ pub fn Writer.judge(self, bubble: Measure) -> Verdict {
 
   claim if result == :empty and peak >= 130 { darkness < 25 or darkness * 100 >= peak * 45 }
   claim if bubble.is_legible and darkness < 60 and peak < 150 and (peak < 130 or darkness < 25) {
-    result == :empty
+    (result == :empty) == not bubble.is_circled
   }
 
+  claim if bubble.is_circled { result is :mark | :partial | :illegible }
+
   if not bubble.is_legible { return :illegible }
-  if @can_ignore(bubble) { return :empty }
+  if @can_ignore(bubble) and not bubble.is_circled { return :empty }
   if bubble.may_be_print or not bubble.is_filled() { return :partial }
-  if @is_dark_enough(bubble.darkness) { :mark } else { :faint }
+  if @is_dark_enough(bubble.darkness) { return :mark }
+  if bubble.is_circled { :partial } else { :faint }
 }
 
 // Whatever was learned of the writer, a bubble that's ignored is under half as dark as any mark.

@@ -83,3 +83,9 @@ test "a heavy writer's uneven erasure and a trace of print are still ignored" {
   expect steady(840).judge(Measure { darkness: 24, peak: 200 }) == :empty
   expect steady(840).judge(Measure { darkness: 40, peak: 129 }) == :empty
 }
+
+test "a circle is a partial mark, unless its bubble is properly filled" {
+  verdicts = [0, 100, 250, 600].map(darkness => steady(600)
+    .judge(Measure { ..fill(darkness), is_circled: true }))
+  expect verdicts == [:partial, :partial, :partial, :mark]
+}

@@ -10,7 +10,7 @@ import ./warp { Warp }
 // `across` and `down` lead from the center to the ring, in pixels.
 pub data Oval { center: Point, across: Point, down: Point }
 
-const compass: List<Point> = List.filled_by(24, step => {
+pub const compass: List<Point> = List.filled_by(24, step => {
   angle = tau * F64(step) / 24.0
   Point { x: angle.cos(), y: angle.sin() }
 })

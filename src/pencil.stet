@@ -4,6 +4,7 @@
 // A student may mark the same letter every time, so what its bubbles share isn't always print. It's
 // believed only if it looks like print: thin lines that are the same in each bubble.
 
+import ./circles
 import ./geometry { Point }
 import ./marks { Darkness, Measure }
 import ./oval { absorbed }
@@ -65,6 +66,7 @@ type Background {
   // The labels that could be learned. For any other only the ring is subtracted, so its letter errs
   // toward a review.
   lettered: Map<u8, Print>,
+  around: circles.Finder,
 }
 
 // A bubble that may show what's printed in it, at the samples and at the close samples.
@@ -89,6 +91,7 @@ fn indexes_near(points: [Point], center: Point, reach: F64) -> List<Int> {
 
 // Returns the measures of each question's bubbles.
 pub fn measure(sheet: Registration, tone: Tone) -> List<List<Measure>> {
+  require sheet.has_sites()
   spec learned = Background.learn(sheet, tone)
 
   // Each measure is taken at that bubble's own place.
@@ -105,11 +108,15 @@ pub fn measure(sheet: Registration, tone: Tone) -> List<List<Measure>> {
 
 fn measure_site(
   sheet: Registration,
-  site: Site,
+  found: Site,
   question: [Site],
   background: Background,
 ) -> Measure {
-  claim if not site.has_ring { not result.is_legible }
+  claim if not found.has_ring { not result.is_legible }
+
+  // A circle may lie on the paper that the bubble is compared with.
+  is_circled = background.around.is_circled(sheet, found)
+  site = if is_circled { Site { ..found, gray_around: circles.lighter_side(found) } } else { found }
 
   picture = picture_of(sheet, site, question, background.black)
   print = background.lettered.get(site.label) else background.bare_ring
@@ -123,6 +130,7 @@ fn measure_site(
     may_be_print: site.label != 0
       and not background.lettered.has(site.label)
       and shows_paper(picture),
+    is_circled,
   }
 }
 
@@ -163,7 +171,10 @@ fn is_legible(sheet: Registration, site: Site) -> Bool {
 }
 
 fn Background.learn(sheet: Registration, tone: Tone) -> Background {
+  require sheet.has_sites()
+
   black = blackest(sheet)
+  around = circles.Finder.learn(sheet, tone, black)
   var unfilled = List<Picture>(), by_label = Map<u8, List<Example>>()
   for question in sheet.sites {
     for site in question {
@@ -186,7 +197,7 @@ fn Background.learn(sheet: Registration, tone: Tone) -> Background {
     if learn_letter(examples, tone) is some(print) { lettered[label] = print }
   }
 
-  Background { black, bare_ring, lettered }
+  Background { black, bare_ring, lettered, around }
 }
 
 // Returns none if the examples don't settle what's printed in them.

@@ -41,6 +41,8 @@ pub data Registration {
   sites: List<List<Site>>,
 }
 
+pub fn Registration.has_sites(self) -> Bool { not @sites.is_empty() and not @sites[0].is_empty() }
+
 // Dark cutoffs come first, since they also separate a mark from pencil that touches it.
 const cutoffs = [0.3, 0.5, 0.7, 0.82, 0.92]
 
@@ -201,7 +203,11 @@ fn accept(take only: Registration) -> Registration fails Problem {
   only
 }
 
-pub fn Registration.all_sites(self) -> List<Site> { @sites.flat_map(question => question) }
+pub fn Registration.all_sites(self) -> List<Site> {
+  claim if @has_sites() { not result.is_empty() }
+
+  @sites.flat_map(question => question)
+}
 
 // Whether no more than this percentage of the rings are missing.
 fn Registration.lacks_at_most(self, percent: u8) -> Bool {

@@ -47,6 +47,14 @@ pub spec fn does_no_harm(answer: Answer, kind: Kind, bubbles: [Measure]) -> Bool
           and not is_stroke(bubble)
       }
     })
+    // A circled bubble is never passed over, and is only chosen if it's filled too.
+    and (every at, bubble in bubbles {
+      if bubble.is_circled and answer.status != doubtful {
+        bubble.darkness >= 200
+          and bubble.darkness * 100 >= bubble.peak * 55
+          and (has_bit(answer.choices, at) or answer.status == multiple)
+      }
+    })
     // What may be the form's own print is never an answer.
     and (every at, bubble in bubbles {
       if bubble.may_be_print { not has_bit(answer.choices, at) }
@@ -62,7 +70,7 @@ pub spec fn explains(item: Review, bubbles: [Measure], writer: Writer) -> Bool {
     })
     // However they're judged, the reviewer is shown all that could be a mark.
     and (every at, bubble in bubbles {
-      if bubble.darkness >= 200 or is_stroke(bubble) or not bubble.is_legible {
+      if bubble.darkness >= 200 or is_stroke(bubble) or bubble.is_circled or not bubble.is_legible {
         has_bit(item.suspects, at)
       }
     })

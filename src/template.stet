@@ -34,7 +34,8 @@ pub data Template {
 
 pub fn Template.check(self) fails Problem {
   claim if succeeds {
-    every question in @questions { 1 <= question.bubbles.size <= max_choices }
+    not @questions.is_empty()
+      and every question in @questions { 1 <= question.bubbles.size <= max_choices }
   }
 
   if not geometry.is_clockwise(@corners) { fail :bad_corners }
