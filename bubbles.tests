@@ -4,7 +4,7 @@ import ./simulator/results { Results }
 import ./simulator/scanner { Scanner }
 import ./src/geometry { Point }
 import ./src/output { answered, blank, doubtful, multiple }
-import ./src/template { Bubble }
+import ./src/template { Bubble, Kind }
 
 const card = form.card()
 
@@ -539,4 +539,19 @@ test "heavy rings and the cells of a table aren't circles" {
   }
 
   expect (results.count(answered), results.count(blank)) == (50, 50)
+}
+
+test "correction fluid on colored paper doesn't make marks of the bare bubbles beside it" {
+  kind = each(Kind.all)
+  var paper = printed(Form { ..form.letter(), kind })
+  paper.dye(0.4)
+  for question in 0..2 { paper.white_out(paper.form.center(question, 1), 2.05) }
+  paper.fill(1, 3, 0.65)
+  for question in 2..100 { paper.fill(question, question % 5, 0.65) }
+
+  results = Results.read(paper, askew)
+  expect results.is_faithful(0, 0, kind) and results.is_faithful(1, 0b01000, kind)
+  for question in 2..100 {
+    expect results.answers[question] == Answer { status: answered, choices: 1 << (question % 5) }
+  }
 }

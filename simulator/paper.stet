@@ -248,6 +248,11 @@ pub fn Paper.fade(edit self, remaining: F64) {
   for edit light in @dots { light = 1.0 - (1.0 - light) * remaining }
 }
 
+// Colors the whole page, under all that's on it so far.
+pub fn Paper.dye(edit self, darkness: F64) {
+  for edit light in @dots { light *= 1.0 - darkness }
+}
+
 // Casts the soft shadow of a fold right across the page. It fades as a bell curve does, whose
 // standard deviation is `spread`.
 pub fn Paper.crease(edit self, through: Point, degrees: F64, spread: F64, darkness: F64) {
