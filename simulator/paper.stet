@@ -265,11 +265,14 @@ pub fn Paper.crease(edit self, through: Point, degrees: F64, spread: F64, darkne
 }
 
 // Leaves a circle of bare paper, as a tear or correction fluid does.
-pub fn Paper.white_out(edit self, center: Point, radius: F64) {
+pub fn Paper.white_out(edit self, center: Point, radius: F64) { @white_around(center, 0.0, radius) }
+
+// The same, but it spares what's within `spared` of the center.
+pub fn Paper.white_around(edit self, center: Point, spared: F64, radius: F64) {
   for y in @span(center.y, radius, @dots.size / @columns) {
     for x in @span(center.x, radius, @columns) {
       point = Point { x: F64(x) + 0.5, y: F64(y) + 0.5 }.scaled(1.0 / @dots_per_mm)
-      if point.distance(center) <= radius { @dots[y * @columns + x] = 1.0 }
+      if spared <= point.distance(center) <= radius { @dots[y * @columns + x] = 1.0 }
     }
   }
 }

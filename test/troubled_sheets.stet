@@ -11,6 +11,7 @@ import /simulator/results { Results }
 import /simulator/scanner { Scanner }
 import /src/geometry { Point, origin }
 import /src/output { doubtful }
+import /src/template { Kind }
 
 // `sheets` is how many the gate draws. So that giving up can't pass, `least_settled` percent of the
 // questions have to be settled with no review.
@@ -20,6 +21,7 @@ table Trouble | sheets: Int | least_settled: Int | may_be_refused: Bool {
   tinted      | 50          | 20                 | true  // A ring may be paler than its tint.
   spilled     | 50          | 40                 | false
   creased     | 60          | 50                 | false
+  painted     | 60          | 30                 | false
 }
 
 // These are always read. Their shadows are missed by any line that passes beside a bubble's center.
@@ -169,6 +171,44 @@ fn creased(edit rng: Rng, seed: Int) -> Sheet {
   Sheet { paper, marks, scanner: sharp_scanner(edit rng) }
 }
 
+// The paper is colored, and has correction fluid in a few questions or in most, in any bubbles or
+// around them. As README.md says, pencil on the fluid has to be dark, and an erasure beside it is
+// only safe if the fluid is rare.
+fn painted(edit rng: Rng, seed: Int) -> Sheet {
+  lettered = Form { ..quiz(edit rng), kind: Kind.all[rng.below(2)] }
+  var paper =
+    printed(edit rng, if rng.chance(0.5) { lettered } else { lettered.without_letters() }, seed)
+  paper.dye(between(edit rng, 0.05, 0.5))
+  marks = pick_marks(edit rng, paper.form)
+  (is_rare, pressure) = (rng.chance(0.6), between(edit rng, 0.3, 0.6))
+  for question, choices in marks {
+    has_fluid = if is_rare { question % 6 == 2 } else { rng.chance(0.8) }
+    for choice in 0..paper.form.rows[question].size {
+      center = paper.form.center(question, choice)
+      is_painted = has_fluid and rng.chance(0.4)
+      if is_painted {
+        paper.white_out(center, between(edit rng, 1.5, 2.1))
+      } else if has_fluid and rng.chance(0.15) {
+        paper.white_around(center, 2.6, 3.8)
+      }
+
+      if (choices >> choice) & 1 == 0 {
+        if has_fluid and is_rare and rng.chance(0.5) {
+          paper.fill(question, choice, pressure * between(edit rng, 0.05, 0.2))
+        }
+      } else if is_painted {
+        paper.fill(question, choice, 0.65)
+      } else if rng.chance(0.2) {
+        paper.neat_tick(question, choice, between(edit rng, 0.35, 0.5))
+      } else {
+        paper.fill(question, choice, pressure)
+      }
+    }
+  }
+
+  Sheet { paper, marks, scanner: sharp_scanner(edit rng) }
+}
+
 fn Tally.add_sheet(edit self, seed: Int, trouble: Trouble) {
   var rng = random.new(seed)
   Sheet { paper, marks, scanner } = match trouble {
@@ -177,6 +217,7 @@ fn Tally.add_sheet(edit self, seed: Int, trouble: Trouble) {
     :tinted => tinted(edit rng, seed)
     :spilled => spilled(edit rng, seed)
     :creased => creased(edit rng, seed)
+    :painted => painted(edit rng, seed)
   }
 
   @drawn += marks.size
