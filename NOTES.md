@@ -15,7 +15,7 @@
 3. A sheet whose orientation can't be established produces no answers, and leaves the output untouched.
 4. Every doubtful question is on the review list, once, and nothing else is.
 5. A student's mark or circled answer is never silently dropped, however often they pick the same letter.
-6. An erasure or the form's own print is never taken for an answer.
+6. A bubble with no pencil in it is never an answer, and nor is an erasure or the form's own print.
 7. A crooked, faint or upside-down scan gives no answer that differs from the paper.
 
 README.md gives the limits of rules 2, 5, 6 and 7, where a scan has lost a mark, can't tell it from print or from an erasure, or fits the template in the wrong place.
@@ -25,7 +25,8 @@ README.md gives the limits of rules 2, 5, 6 and 7, where a scan has lost a mark,
 - For an oval, that width is its longer one. A circle's line is at least 8% of black, on average over a band that's three eighths of the ring's radius wide, and more in a noisy scan.
 - The form's own lines aren't circles. They're those that nine tenths of the bubbles have around them, and any that run straight past a bubble, level or upright.
 - The sheet's black is that of its corner marks, or of its darkest fill if that's darker.
-- Pencil is measured against the paper just outside its ring. If any bubble of the question is lighter inside than around, as on a tinted form, the paper is taken to be that much lighter.
+- Pencil is measured against the paper just outside its ring. If any bubble of the question is lighter inside than around, as on a tinted form, the paper is taken to be that much lighter. But correction fluid looks the same, so another bubble's white counts only as far as half of the eight nearest questions have a bubble that's as light.
+- A bubble that's dark enough for a mark is illegible if it may just be colored paper. That's if it was compared with a white that's lighter than the paper around its ring by 6% of black, and half of it is less than 6% darker than that paper. Or it's if that paper is itself 17% lighter than the paper farther out, and half of the bubble is less than 20% darker than the latter.
 - A bubble is illegible if the paper just outside it is darker than that farther out by 20% of black, unless a circle around an unfilled bubble explains that. So is one that measures under 20%, but 25% or more against the paper farther out.
 - A dark bubble is also illegible if its darkness runs on in a straight line past both sides of its ring, as a fold's shadow does. Fills that run together on a tight form can do that too.
 - A mark fills its bubble, and is at least 20% of black, 60% of the writer's usual mark and 45% of their darkest ones.

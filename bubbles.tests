@@ -555,3 +555,19 @@ test "correction fluid on colored paper doesn't make marks of the bare bubbles b
     expect results.answers[question] == Answer { status: answered, choices: 1 << (question % 5) }
   }
 }
+
+test "a bare bubble isn't answered, even if its neighbor is painted out in every question" {
+  var paper = printed(each(card, card.without_letters()).with_choices(2))
+  paper.dye(each(0.25, 0.4))
+  for question in 0..10 { paper.white_out(paper.form.center(question, 0), 2.05) }
+  expect text_of(paper, askew) == "? ? ? ? ? ? ? ? ? ?"
+}
+
+test "an erasure beside correction fluid is still an erasure" {
+  var paper = printed(card.without_letters().with_choices(2))
+  paper.dye(0.4)
+  paper.white_out(paper.form.center(0, 0), 2.2)
+  paper.fill(0, 1, 0.12)
+  for question in 1..10 { paper.fill(question, 0, 0.65) }
+  expect text_of(paper, askew) == "- A A A A A A A A A"
+}

@@ -98,18 +98,22 @@ pub fn measure(sheet: Registration, tone: Tone) -> List<List<Measure>> {
   claim result.size == sheet.sites.size
   claim every question, sites in sheet.sites {
     result[question].size == sites.size and every choice, site in sites {
-      result[question][choice] == measure_site(sheet, site, sites, learned)
+      result[question][choice]
+        == measure_site(sheet, site, surround.white_bubbles(sheet, sites), learned)
     }
   }
 
   background = Background.learn(sheet, tone)
-  sheet.sites.map(question => question.map(site => measure_site(sheet, site, question, background)))
+  sheet.sites.map(question => {
+    whites = surround.white_bubbles(sheet, question)
+    question.map(site => measure_site(sheet, site, whites, background))
+  })
 }
 
 fn measure_site(
   sheet: Registration,
   found: Site,
-  question: [Site],
+  whites: [Site],
   background: Background,
 ) -> Measure {
   claim if not found.has_ring { not result.is_legible }
@@ -118,14 +122,16 @@ fn measure_site(
   is_circled = background.around.is_circled(sheet, found)
   site = if is_circled { Site { ..found, gray_around: circles.lighter_side(found) } } else { found }
 
-  picture = picture_of(sheet, site, question, background.black)
+  picture = picture_of(sheet, site, whites, background.black)
   print = background.lettered.get(site.label) else background.bare_ring
   Measure { darkness, peak, .. } = subtract(picture, print)
+  median = quantile(picture, 0.5) * background.black
   Measure {
     darkness,
     peak,
     is_legible: is_legible(sheet, site)
-      and not surround.dims_a_mark(sheet, site, question, darkness)
+      and not surround.dims_a_mark(sheet, site, whites, darkness)
+      and not surround.may_be_paper(sheet, site, whites, darkness, median)
       and not surround.is_crossed(sheet, site, background.black, darkness),
     may_be_print: site.label != 0
       and not background.lettered.has(site.label)
@@ -139,9 +145,10 @@ fn measure_site(
 fn blackest(sheet: Registration) -> F64 {
   var black = sheet.contrast
   for question in sheet.sites {
+    whites = surround.white_bubbles(sheet, question)
     for site in question {
       if is_legible(sheet, site) {
-        black = max(black, quantile(picture_of(sheet, site, question, 1.0), 0.25))
+        black = max(black, quantile(picture_of(sheet, site, whites, 1.0), 0.25))
       }
     }
   }
@@ -149,20 +156,20 @@ fn blackest(sheet: Registration) -> F64 {
   black
 }
 
-fn picture_of(sheet: Registration, site: Site, question: [Site], black: F64) -> Picture {
-  darkness_at(sheet, site, question, black, samples)
+fn picture_of(sheet: Registration, site: Site, whites: [Site], black: F64) -> Picture {
+  darkness_at(sheet, site, whites, black, samples)
 }
 
 fn darkness_at(
   sheet: Registration,
   site: Site,
-  question: [Site],
+  whites: [Site],
   black: F64,
   points: [Point],
 ) -> List<F64> {
   claim result.size == points.size
 
-  paper = surround.paper_under(sheet, site, question)
+  paper = surround.paper_under(sheet, site, whites)
   points.map(point => absorbed(sheet.plane.gray_at(site.oval.pixel_at(point)), paper) / black)
 }
 
@@ -177,12 +184,13 @@ fn Background.learn(sheet: Registration, tone: Tone) -> Background {
   around = circles.Finder.learn(sheet, tone, black)
   var unfilled = List<Picture>(), by_label = Map<u8, List<Example>>()
   for question in sheet.sites {
+    whites = surround.white_bubbles(sheet, question)
     for site in question {
-      picture = picture_of(sheet, site, question, black)
+      picture = picture_of(sheet, site, whites, black)
       if not (site.has_ring and shows_paper(picture)) { continue }
       unfilled.push(picture)
       if site.label == 0 { continue }
-      close_up = darkness_at(sheet, site, question, black, close_samples)
+      close_up = darkness_at(sheet, site, whites, black, close_samples)
       by_label.get_or_insert(site.label, []).push(Example { picture, close_up })
     }
   }

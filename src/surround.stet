@@ -2,10 +2,15 @@
 // the same as the paper under the pencil.
 
 import math { tau }
+import sorted
 import ./geometry { Point }
 import ./marks { Darkness, lightest_mark }
 import ./oval { absorbed }
+import ./ranks { quantile }
 import ./registration { Registration, Site }
+
+// How many other questions are asked what a bare bubble looks like.
+const nearby_questions = 8
 
 // Points on a straight line through a bubble, in radii, on both sides of its ring. A shadow keeps
 // `share` of the bubble's darkness all along it.
@@ -26,16 +31,41 @@ fn at_every_angle(y: F64, share: F64) -> List<Line> {
   })
 }
 
-// Returns the gray that a bubble would have inside if it were bare. Many forms have white bubbles
-// on a tint. A fill hides that, so it's learned from all the bubbles of the question.
-pub fn paper_under(sheet: Registration, site: Site, question: [Site]) -> F64 {
-  var paper = site.gray_around
-  for other in question {
+// Returns the bubbles of a question that are lighter inside than around. Many forms have white
+// bubbles on a tint. Correction fluid looks the same, so they're taken to be no lighter than a
+// bubble is in half of the nearest questions.
+pub fn white_bubbles(sheet: Registration, question: [Site]) -> List<Site> {
+  whites = question.filter(site => is_on_tint(sheet, site))
+  first = whites.first() else return []
+  limit = lightest_nearby(sheet, first) else return whites
+  whites.map(site => Site { ..site, gray_inside: min(site.gray_inside, limit) })
+}
+
+// Returns how light the lightest bubble is in half of the nearest questions, if there are any.
+fn lightest_nearby(sheet: Registration, site: Site) -> F64? {
+  var others = sheet.sites.filter_map(question => {
+    distance = try question.map(other => other.oval.center.distance(site.oval.center)).min()
+    lightest = try question.max_by(other => other.gray_inside)
+
+    // The light may be dimmer there.
+    gray = lightest.gray_inside * max(1.0, site.gray_around / lightest.gray_around)
+    if distance > 0.0 { some((distance, gray)) } else { none }
+  })
+
+  if others.is_empty() { return none }
+  count = min(others.size, nearby_questions)
+  sorted.select_nth(edit others, count - 1, (a, b) => a.0 < b.0)
+  quantile(others[..count].map(((_, gray)) => gray), 0.67)
+}
+
+// Returns the gray that a bubble would have inside if it were bare. A fill hides that, so it's
+// learned from the white bubbles of its question.
+pub fn paper_under(sheet: Registration, site: Site, whites: [Site]) -> F64 {
+  var paper = if is_on_tint(sheet, site) { site.gray_inside } else { site.gray_around }
+  for white in whites {
     // The tint may stop short of this bubble, or the light be dimmer here, so it's made no lighter
     // than the other one is, in gray or in proportion.
-    if is_on_tint(sheet, other) {
-      paper = max(paper, other.gray_inside * min(1.0, site.gray_around / other.gray_around))
-    }
+    paper = max(paper, white.gray_inside * min(1.0, site.gray_around / white.gray_around))
   }
 
   paper
@@ -54,14 +84,34 @@ pub fn is_covered(sheet: Registration, site: Site) -> Bool {
 
 // Whether a bubble that measured too light for a mark would plainly be one against the paper
 // farther out. A fill that just spills over its ring does that, without covering the paper.
-pub fn dims_a_mark(sheet: Registration, site: Site, question: [Site], darkness: Darkness) -> Bool {
-  paper = paper_under(sheet, site, question)
+pub fn dims_a_mark(sheet: Registration, site: Site, whites: [Site], darkness: Darkness) -> Bool {
+  paper = paper_under(sheet, site, whites)
 
   // On a tight form, the neighbors' fills may have spilled over the nearer circle.
   darkness < lightest_mark and [3.0, 6.0].any(radius => {
     veil = absorbed(paper, site.oval.paper_around(sheet.plane, radius)) / sheet.contrast
     F64(darkness) / 1000.0 + veil >= 0.25
   })
+}
+
+// Whether what measured dark enough for a mark may just be colored paper, since the white that it
+// was compared with may be correction fluid. Half of the bubble absorbs `median` of that white.
+pub fn may_be_paper(
+  sheet: Registration,
+  site: Site,
+  whites: [Site],
+  darkness: Darkness,
+  median: F64,
+) -> Bool {
+  if darkness < lightest_mark { return false }
+
+  inside = median / sheet.contrast
+  beside = absorbed(site.gray_around, paper_under(sheet, site, whites)) / sheet.contrast
+  is_like_beside = min(inside, beside) >= 0.06 and inside - beside < 0.06
+
+  // The fluid may be around the bubble instead. A form's own tint doesn't make so great a step.
+  far = absorbed(site.oval.paper_around(sheet.plane, 6.0), site.gray_around) / sheet.contrast
+  is_like_beside or (far >= 0.17 and inside - far < 0.2)
 }
 
 // Whether what measured dark enough for a mark runs on past the ring both ways, as the shadow of a
