@@ -571,3 +571,44 @@ test "an erasure beside correction fluid is still an erasure" {
   for question in 1..10 { paper.fill(question, 0, 0.65) }
   expect text_of(paper, askew) == "- A A A A A A A A A"
 }
+
+fn filled_letter() -> Paper {
+  var paper = printed(form.letter())
+  for question in 0..100 { paper.fill(question, question % 5, 0.65) }
+  paper
+}
+
+const filled_answers: List<Answer> =
+  List.filled_by(100, question => Answer { status: answered, choices: 1 << (question % 5) })
+
+fn expect_unknown_way_up(paper: Paper, scanner: Scanner) {
+  untouched = Output {
+    answers: List.filled(100, stale_answer),
+    review: List.filled(100, stale_review),
+  }
+
+  var out = copy untouched
+  expect out.read(paper.form, scanner.scan(paper).image()) fails :orientation_unknown
+  expect out == untouched
+}
+
+test "a logo across from the orientation mark doesn't pass for it in a mirror image" {
+  var paper = filled_letter()
+  paper.block(Point { x: 185.0, y: 13.0 }, 16.0, 10.0, 0.8)
+  scanner = Scanner { degrees: each(1.5, 181.0) }
+  expect Results.read(paper, scanner).answers == filled_answers
+  expect_unknown_way_up(paper, Scanner { ..scanner, is_mirrored: true })
+}
+
+test "a round blot doesn't pass for a missing orientation mark" {
+  var paper = filled_letter()
+  paper.white_out(paper.form.orientation_marks[0], 5.0)
+  paper.disc(Point { x: 188.0, y: 268.0 }, 3.0, 0.65)
+  expect_unknown_way_up(paper, askew)
+}
+
+test "a pencil line across the orientation mark doesn't spoil it" {
+  var paper = filled_letter()
+  paper.line([Point { x: 20.0, y: 9.0 }, Point { x: 36.0, y: 16.0 }], 0.5, 0.65)
+  expect Results.read(paper, askew).answers == filled_answers
+}

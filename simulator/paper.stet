@@ -94,8 +94,13 @@ fn Paper.near(edit self, point: Point, most: F64) -> Point {
 }
 
 pub fn Paper.square(edit self, center: Point) {
-  half = form.mark_size / 2.0
-  @paint(center, half, 0.95, 0.0, offset => half - max(offset.x.abs(), offset.y.abs()))
+  @block(center, form.mark_size, form.mark_size, 0.95)
+}
+
+pub fn Paper.block(edit self, center: Point, width: F64, height: F64, darkness: F64) {
+  @paint(center, max(width, height) / 2.0, darkness, 0.0, offset => {
+    min(width / 2.0 - offset.x.abs(), height / 2.0 - offset.y.abs())
+  })
 }
 
 pub fn Paper.disc(edit self, center: Point, radius: F64, darkness: F64) {
