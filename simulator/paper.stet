@@ -103,6 +103,17 @@ pub fn Paper.block(edit self, center: Point, width: F64, height: F64, darkness: 
   })
 }
 
+// A square that stands on one corner.
+pub fn Paper.diamond(edit self, center: Point, side: F64, darkness: F64) {
+  @paint(
+    center,
+    side,
+    darkness,
+    0.0,
+    offset => side / 2.0 - (offset.x.abs() + offset.y.abs()) / 2.0.sqrt(),
+  )
+}
+
 pub fn Paper.disc(edit self, center: Point, radius: F64, darkness: F64) {
   @paint(center, radius, darkness, 0.0, offset => radius - offset.length())
 }
