@@ -40,6 +40,7 @@ README.md gives the limits of rules 2, 5, 6 and 7, where a scan has lost a mark,
 - A multiple-choice question is answered with all of its marks, and is never `multiple`.
 - A printed letter is learned from at least three unfilled bubbles with its label, most of them with no stroke. If it can't be, those bubbles usually go for review, and one that's a quarter bare is never an answer.
 - A ring shows if three quarters of its line is darker than the paper by 5% of black, and by twice the scan's noise. If pencil lies on the paper just outside it, the paper inside it and farther out is used.
+- An orientation mark shows if it's a solid square that's at least half as dark as the corner marks. Its side is within 1.3 times theirs, and its width and height within 1.2 times each other. A pencil line across it doesn't matter.
 - An orientation fits if it shows every orientation mark and 90% of the rings. A sheet is refused if two fit.
 - A sheet is refused if it lacks a corner mark, over 2% of its rings, or all the rings of one question. With less damage, just those questions are doubtful.
 - The library can't tell apart two forms that have the same marks and rings.

@@ -12,7 +12,7 @@ pub type Placement = [Point; 4]
 const shape_tolerance = 0.06
 
 // Blur and the choice of cutoff make a mark look up to this many times too large or too small.
-const size_tolerance = 1.3
+pub const size_tolerance = 1.3
 
 // The side that a mark could seem to have if the page filled the image, in pixels.
 pub fn largest_mark(template: Template, image_diagonal: F64) -> F64 {

@@ -4,6 +4,14 @@ pub data Point { x: F64, y: F64 }
 
 pub const origin = Point { x: 0.0, y: 0.0 }
 
+// Toward a square's right, bottom, left and top.
+pub const sides = [
+  Point { x: 1.0, y: 0.0 },
+  Point { x: 0.0, y: 1.0 },
+  Point { x: -1.0, y: 0.0 },
+  Point { x: 0.0, y: -1.0 },
+]
+
 pub fn Point.plus(self, other: Point) -> Point { Point { x: @x + other.x, y: @y + other.y } }
 pub fn Point.minus(self, other: Point) -> Point { Point { x: @x - other.x, y: @y - other.y } }
 pub fn Point.scaled(self, factor: F64) -> Point { Point { x: @x * factor, y: @y * factor } }

@@ -4,6 +4,7 @@
 import ./corners { Placement }
 import ./geometry { Point }
 import ./image { Bitmap, Plane }
+import ./outline
 import ./oval { Oval, absorbed }
 import ./problem { Problem }
 import ./ranks { quantile }
@@ -173,21 +174,20 @@ fn try_placement(
   // a rival counts even if it's too poor to read, and a near tie isn't settled by damage.
   claim (result is :fits(_))
     == (Warp.from_corners(template.corners, placement) is some(flat)
-      and shows_orientation_marks(
-        template,
-        overview,
-        flat,
-        corner_contrast(template, overview, flat),
-      )
+      and has_dark_marks(template, overview, flat, corner_contrast(template, overview, flat))
       and fit_rings(template, image, flat, corner_contrast(template, overview, flat)) is some(sheet)
+      and has_square_marks(template, sheet.plane, flat)
       and sheet.all_sites().count(site => not site.has_ring) * 10 <= sheet.all_sites().size)
   claim if result is :fits(sheet) { has_own_sites(sheet, template) }
 
   warp = Warp.from_corners(template.corners, placement) else return :lacks_marks
   contrast = corner_contrast(template, overview, warp)
-  if not shows_orientation_marks(template, overview, warp, contrast) { return :lacks_marks }
+  if not has_dark_marks(template, overview, warp, contrast) { return :lacks_marks }
 
   candidate = fit_rings(template, image, warp, contrast) else return :lacks_rings
+
+  // A shape is judged in the rings' plane, since the overview may have only a few cells across it.
+  if not has_square_marks(template, candidate.plane, warp) { return :lacks_marks }
   if candidate.lacks_at_most(10) { :fits(candidate) } else { :lacks_rings }
 }
 
@@ -234,10 +234,37 @@ fn corner_contrast(template: Template, plane: Plane, warp: Warp) -> F64 {
   template.corners.sum(corner => mark_contrast(template, plane, warp, corner)) / 4.0
 }
 
-fn shows_orientation_marks(template: Template, plane: Plane, warp: Warp, contrast: F64) -> Bool {
+fn has_dark_marks(template: Template, plane: Plane, warp: Warp, contrast: F64) -> Bool {
   contrast > 0.0 and template.orientation_marks.all(mark => {
     mark_contrast(template, plane, warp, mark) >= contrast / 2.0
   })
+}
+
+// Whether each orientation mark is a solid square, about as large as the corner marks are printed.
+fn has_square_marks(template: Template, plane: Plane, warp: Warp) -> Bool {
+  corner_sides = template.corners.map(corner => {
+    (_, width, height) = measure_mark(template, plane, warp, corner)
+    (width + height) / 2.0
+  })
+
+  corner_side = quantile(corner_sides, 0.5)
+  template.orientation_marks.all(mark => {
+    (box, width, height) = measure_mark(template, plane, warp, mark)
+    outline.is_solid(plane, box)
+      and is_within(width, height, 1.2)
+      and is_within((width + height) / 2.0, corner_side, corners.size_tolerance)
+  })
+}
+
+// Returns a mark's outline, and its width and height as shares of what the template gives.
+fn measure_mark(template: Template, plane: Plane, warp: Warp, center: Point) -> (Oval, F64, F64) {
+  expected = place_mark(template, warp, center)
+  box = outline.fit(plane, expected)
+  (box, box.across.length() / expected.across.length(), box.down.length() / expected.down.length())
+}
+
+fn is_within(length: F64, other: F64, factor: F64) -> Bool {
+  max(length, other) <= factor * min(length, other)
 }
 
 // Bends the warp to the rings that are found near their places, and then looks for each again.

@@ -53,8 +53,29 @@ test "a sheet is refused if its orientation mark is gone" {
 
 test "a sheet is refused if a doodle imitates its orientation mark" {
   var paper = Paper.print(card)
-  paper.disc(Point { x: 52.0, y: 98.0 }, 2.5, 0.7)
+  paper.block(Point { x: 52.0, y: 98.0 }, 5.0, 5.0, 0.7)
   expect register_as(card, paper) fails :orientation_unknown
+}
+
+test "a round doodle doesn't imitate it, even if it's crossed out" {
+  var paper = Paper.print(card, 8.0)
+  paper.disc(Point { x: 52.0, y: 98.0 }, each(2.5, 3.0, 3.5), 0.7)
+  expect_lined_up(paper, Scanner {})
+  paper.line([Point { x: 47.0, y: 93.0 }, Point { x: 57.0, y: 103.0 }], 0.5, 0.7)
+  paper.line([Point { x: 57.0, y: 93.0 }, Point { x: 47.0, y: 103.0 }], 0.5, 0.7)
+  expect_lined_up(paper, Scanner {})
+}
+
+test "an orientation mark may be a little off in size or place, and have a streak in it" {
+  var paper = Paper.print(card, 8.0)
+  paper.white_out(card.orientation_marks[0], 5.0)
+  (side, center) = (each(5.0, 7.5), card.orientation_marks[0].plus(Point { x: 1.0, y: -0.8 }))
+  paper.block(center, side, side, 0.95)
+  for step in -40..=40 {
+    paper.white_out(center.plus(Point { x: 0.9, y: 0.1 * F64(step) }), 0.2)
+  }
+
+  expect_lined_up(paper, Scanner { degrees: 182.0 })
 }
 
 test "a mirror image is refused" {
@@ -111,7 +132,7 @@ test "a square form is read in each quarter turn, unless a doodle makes a second
   expect_lined_up(paper, scanner)
 
   (x, y) = each((68.0, 28.0), (52.0, 68.0), (12.0, 52.0))
-  paper.disc(Point { x, y }, 2.5, 0.7)
+  paper.block(Point { x, y }, 5.0, 5.0, 0.7)
   expect register_as(paper.form, paper, scanner) fails :orientation_unknown
 }
 

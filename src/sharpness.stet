@@ -1,16 +1,9 @@
 // Measures how blurred and how noisy a scan is, by its corner marks.
 
-import ./geometry { Point }
+import ./geometry { Point, sides }
 import ./image { Plane }
 import ./oval { Oval }
 import ./ranks { quantile }
-
-const sides = [
-  Point { x: 1.0, y: 0.0 },
-  Point { x: 0.0, y: 1.0 },
-  Point { x: -1.0, y: 0.0 },
-  Point { x: 0.0, y: -1.0 },
-]
 
 // Returns how many pixels an edge would take to go from black to paper, at its steepest slope. The
 // edges of all the marks are averaged first, since noise would pass for a steep slope.

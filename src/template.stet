@@ -24,7 +24,7 @@ pub data Template {
   corners: [Point; 4],
   // The side of a corner mark or an orientation mark.
   mark_size: F64,
-  // The centers of any other solid marks, which show which way up the sheet is.
+  // The centers of any other solid squares, which show which way up the sheet is.
   orientation_marks: [Point],
   // The size of a printed ring, measured to the middle of its line.
   bubble_width: F64,
