@@ -1,13 +1,7 @@
 # Notes
 
 ## Open questions
-- **Is the test for a stroke one of the limits that stay until there are real scans?** It was taken not to be, since it broke rule 5: a light tick among dark fills was ignored as an erasure. Such a tick now goes for review. The limits on darkness haven't moved.
-- **Should a brightened or black-and-white scan be refused?** It's read, though the scanner may have wiped out a light mark, and nothing in the image shows that. In black and white, it may wipe out one of two similar marks, so that the other is answered, against rule 2.
-- **Should a small light fill or a very thin tick go for review?** Among dark fills, a 3 mm fill of darkness 35% is sometimes ignored, and so is a tick that's as light and 0.2 mm wide. Keeping them would move the limits that stay until there are real scans, and review more erasures.
-- **Should a very neat cross or dash in every bubble of one letter go for review?** It's taken for print, and read as blank. Only a scan of an untouched form, passed with the template, could settle that.
-- **May a template leave out some of the form's rings?** It's accepted, but a feed that slips by a row then gives each question its neighbor's answer, against rule 7. README.md says to list them all. The alternative is to refuse any sheet that has rings just beyond the template's.
-- **Should a form be refused if its mirror image fits too?** It's read, so a mirrored scan of it gives reversed answers. Refusing it would rule out a centered grid with no orientation mark, or with a logo across from that mark.
-- **Should bubbles that are printed with a shaded inside be supported?** Shading of 20% or more can be read as a fill, against rule 6. The template would have to say that it's there, since it looks like a sheet with every bubble filled.
+There are none.
 
 ## Rules that must always hold
 1. Every question gets exactly one status: answered, blank, multiple or doubtful.
@@ -18,7 +12,7 @@
 6. A bubble with no pencil in it is never an answer, and nor is an erasure or the form's own print.
 7. A crooked, faint or upside-down scan gives no answer that differs from the paper.
 
-README.md gives the limits of rules 2, 5, 6 and 7, where a scan has lost a mark, can't tell it from print or from an erasure, or fits the template in the wrong place.
+README.md gives the limits of rules 2, 5, 6 and 7, where a scan has lost a mark, can't tell it from print, from an erasure or from the paper, or fits the template in the wrong place.
 
 ## Other rules
 - A pencil line that runs at least three quarters of the way round a bubble, on its ring or out to one and a half times the ring's width, makes the question doubtful, even beside a good fill. The bubble is a suspect, and the reason is a partial mark, unless the question is illegible. A circle is never an answer, and a properly filled bubble is read as a fill, circled or not.
@@ -34,7 +28,8 @@ README.md gives the limits of rules 2, 5, 6 and 7, where a scan has lost a mark,
 - Those limits were chosen on simulated scans, and stay until there are real ones.
 - A bubble is filled if it's at least 55% as dark as its darkest tenth.
 - A bubble has a stroke, whoever wrote it, if its darkest tenth is at least 13% of black, and the whole is at least 2.5% of black and under 45% of that tenth. Some other uneven bubbles count too, more of them from a light writer.
-- A scan is black and white if it has only two grays, and brightened if the paper around most bubbles is pure white. Print may vary more in those.
+- That test for a stroke isn't one of the limits that have to stay.
+- A scan is black and white if it has only two grays, and brightened if the paper around most bubbles is pure white. Both are read, and print may vary more in them.
 - One doubtful bubble makes its whole question doubtful, even beside a good mark.
 - Two marks in a single-choice question are `multiple` if the second is at least 70% as dark as the first, and doubtful if not.
 - A multiple-choice question is answered with all of its marks, and is never `multiple`.
