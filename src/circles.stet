@@ -22,6 +22,10 @@ const bare_share = 0.1
 // A line is at least this dark, on average over three points of a ray.
 const lightest_line = 0.08
 
+// A circle may miss this many rays, at its ends or where it crosses print. The neighbors' rings
+// leave more gaps than that.
+const gaps = 2
+
 // The darkness at each point of a ray.
 type Profile = List<F64> where it.size > 2 * margin
 
@@ -38,6 +42,8 @@ pub fn Finder.learn(sheet: Registration, tone: Tone, black: F64) -> Finder {
   var rays = List<Ray>(), inks = List.filled(sites.size, 0.0)
   for direction in compass {
     points = points_toward(sheet, direction)
+
+    // For each point, its darkness at every site.
     seen = points.map(point => sites.map(site => darkness_at(sheet, site, black, point)))
     for at in 0..inks.size { inks[at] += ring_ink(seen.map(all => all[at])) }
     rays.push(Ray { points, print: seen.map(all => max(0.0, quantile(all, bare_share))) })
@@ -73,7 +79,15 @@ fn darkness_at(sheet: Registration, site: Site, black: F64, point: Point) -> F64
 pub fn lighter_side(site: Site) -> F64 { max(site.gray_inside, site.gray_around) }
 
 pub fn Finder.is_circled(self, sheet: Registration, site: Site) -> Bool {
-  profiles = @rays.map(ray => @pencil_along(sheet, site, ray))
+  var profiles = List<Profile>(), bare_rays = 0
+  for ray in @rays {
+    profile = @pencil_along(sheet, site, ray)
+    if darkest_line(profile, 0.0) < lightest_line { bare_rays += 1 }
+
+    // Most bubbles are ruled out early.
+    if bare_rays > @rays.size / 4 + gaps { return false }
+    profiles.push(profile)
+  }
 
   // A tint or a smudge goes on outward, and a line doesn't.
   lightest = profiles.map(profile => profile[margin + 2..].min() else never)
@@ -116,13 +130,12 @@ fn darkest_line(profile: Profile, outside: F64) -> F64 {
   darkest
 }
 
-// Whether a line crosses three quarters of the rays in a row. It may miss two, at its ends or where
-// it crosses print. The neighbors' rings leave more gaps than that.
+// Whether a line crosses three quarters of the rays in a row.
 fn runs_around(is_crossed: [Bool]) -> Bool {
   count = is_crossed.size
   for start in 0..count {
     run = List.filled_by(count * 3 / 4, at => is_crossed[(start + at) % count])
-    if run.count(crossed => not crossed) <= 2 { return true }
+    if run.count(crossed => not crossed) <= gaps { return true }
   }
 
   false

@@ -92,22 +92,23 @@ fn indexes_near(points: [Point], center: Point, reach: F64) -> List<Int> {
 // Returns the measures of each question's bubbles.
 pub fn measure(sheet: Registration, tone: Tone) -> List<List<Measure>> {
   require sheet.has_sites()
-  spec learned = Background.learn(sheet, tone)
+  spec whites = surround.white_bubbles(sheet)
+  spec learned = Background.learn(sheet, whites, tone)
 
   // Each measure is taken at that bubble's own place.
   claim result.size == sheet.sites.size
   claim every question, sites in sheet.sites {
     result[question].size == sites.size and every choice, site in sites {
-      result[question][choice]
-        == measure_site(sheet, site, surround.white_bubbles(sheet, sites), learned)
+      result[question][choice] == measure_site(sheet, site, whites[question], learned)
     }
   }
 
-  background = Background.learn(sheet, tone)
-  sheet.sites.map(question => {
-    whites = surround.white_bubbles(sheet, question)
-    question.map(site => measure_site(sheet, site, whites, background))
-  })
+  all_whites = surround.white_bubbles(sheet)
+  background = Background.learn(sheet, all_whites, tone)
+  List.filled_by(
+    sheet.sites.size,
+    at => sheet.sites[at].map(site => measure_site(sheet, site, all_whites[at], background)),
+  )
 }
 
 fn measure_site(
@@ -142,10 +143,12 @@ fn measure_site(
 
 // Returns the share of light that's absorbed by the corner marks, or by the darkest fill if that's
 // more. On a form that was printed pale, an erasure would otherwise count as dark.
-fn blackest(sheet: Registration) -> F64 {
+fn blackest(sheet: Registration, all_whites: [List<Site>]) -> F64 {
+  require all_whites.size == sheet.sites.size
+
   var black = sheet.contrast
-  for question in sheet.sites {
-    whites = surround.white_bubbles(sheet, question)
+  for at, question in sheet.sites {
+    whites = all_whites[at]
     for site in question {
       if is_legible(sheet, site) {
         black = max(black, quantile(picture_of(sheet, site, whites, 1.0), 0.25))
@@ -177,14 +180,14 @@ fn is_legible(sheet: Registration, site: Site) -> Bool {
   site.has_ring and not surround.is_covered(sheet, site)
 }
 
-fn Background.learn(sheet: Registration, tone: Tone) -> Background {
-  require sheet.has_sites()
+fn Background.learn(sheet: Registration, all_whites: [List<Site>], tone: Tone) -> Background {
+  require sheet.has_sites(), all_whites.size == sheet.sites.size
 
-  black = blackest(sheet)
+  black = blackest(sheet, all_whites)
   around = circles.Finder.learn(sheet, tone, black)
   var unfilled = List<Picture>(), by_label = Map<u8, List<Example>>()
-  for question in sheet.sites {
-    whites = surround.white_bubbles(sheet, question)
+  for at, question in sheet.sites {
+    whites = all_whites[at]
     for site in question {
       picture = picture_of(sheet, site, whites, black)
       if not (site.has_ring and shows_paper(picture)) { continue }

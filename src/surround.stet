@@ -31,24 +31,34 @@ fn at_every_angle(y: F64, share: F64) -> List<Line> {
   })
 }
 
-// Returns the bubbles of a question that are lighter inside than around. Many forms have white
+// Returns each question's bubbles that are lighter inside than around. Many forms have white
 // bubbles on a tint. Correction fluid looks the same, so they're taken to be no lighter than a
 // bubble is in half of the nearest questions.
-pub fn white_bubbles(sheet: Registration, question: [Site]) -> List<Site> {
-  whites = question.filter(site => is_on_tint(sheet, site))
-  first = whites.first() else return []
-  limit = lightest_nearby(sheet, first) else return whites
-  whites.map(site => Site { ..site, gray_inside: min(site.gray_inside, limit) })
+pub fn white_bubbles(sheet: Registration) -> List<List<Site>> {
+  claim result.size == sheet.sites.size
+
+  lightest = sheet.sites.map(question => copy question.max_by(site => site.gray_inside))
+  List.filled_by(sheet.sites.size, at => {
+    whites = sheet.sites[at].filter(site => is_on_tint(sheet, site))
+    if whites.is_empty() { return whites }
+
+    limit = lightest_nearby(lightest, at) else return whites
+    whites.map(site => Site { ..site, gray_inside: min(site.gray_inside, limit) })
+  })
 }
 
-// Returns how light the lightest bubble is in half of the nearest questions, if there are any.
-fn lightest_nearby(sheet: Registration, site: Site) -> F64? {
-  var others = sheet.sites.filter_map(question => {
-    distance = try question.map(other => other.oval.center.distance(site.oval.center)).min()
-    lightest = try question.max_by(other => other.gray_inside)
+// Returns how light a bubble is in half of the questions that are nearest to this one, if there are
+// any. `lightest` has the lightest bubble of each question.
+fn lightest_nearby(lightest: [Site?], question: Int) -> F64? {
+  require 0 <= question < lightest.size
+
+  site = try lightest[question]
+  var others = lightest.filter_map(found => {
+    other = try found
+    distance = other.oval.center.distance(site.oval.center)
 
     // The light may be dimmer there.
-    gray = lightest.gray_inside * max(1.0, site.gray_around / lightest.gray_around)
+    gray = other.gray_inside * max(1.0, site.gray_around / other.gray_around)
     if distance > 0.0 { some((distance, gray)) } else { none }
   })
 
