@@ -3,7 +3,6 @@
 // A pencil line may cross the mark, or a printer leave a streak in it, so it isn't traced as one
 // blob. Each side is looked for by itself.
 
-import arrays
 import ./geometry { Point, origin, sides }
 import ./image { Plane }
 import ./oval { Oval }
@@ -24,7 +23,7 @@ pub fn fit(plane: Plane, expected: Oval) -> Oval {
 }
 
 fn refit(plane: Plane, box: Oval) -> Oval {
-  [right, bottom, left, top] = arrays.map(sides, side => distance_to_edge(plane, box, side))
+  [right, bottom, left, top] = sides.map(side => distance_to_edge(plane, box, side)) else never
   Oval {
     center: box.pixel_at(Point { x: right - left, y: bottom - top }.scaled(0.5)),
     across: box.across.scaled((right + left) / 2.0),
@@ -52,12 +51,16 @@ fn gray_toward(plane: Plane, box: Oval, side: Point, distance: F64) -> F64 {
 
 // Whether the box has ink right into its corners, no hole, and paper beyond each side.
 pub fn is_solid(plane: Plane, box: Oval) -> Bool {
-  cutoff = (gray_near(plane, box, origin, 0.6) + box.paper_around(plane, 1.8)) / 2.0
+  (ink, paper) = (gray_near(plane, box, origin, 0.6), box.paper_around(plane, 1.8))
+  cutoff = (ink + paper) / 2.0
+
+  // The paper on one side may be in the shadow of a fold.
+  dimmest_paper = ink + (paper - ink) / 4.0
   inner = [-0.6, -0.3, 0.0, 0.3, 0.6]
   inner.all(x => inner.all(y => gray_near(plane, box, Point { x, y }, 0.2) < cutoff))
     and sides.all(side => {
       corner.count(point => plane.gray_at(box.pixel_at(side.times(point))) < cutoff) >= 2
-        and [1.2, 1.5].any(distance => gray_toward(plane, box, side, distance) > cutoff)
+        and [1.2, 1.5].any(distance => gray_toward(plane, box, side, distance) > dimmest_paper)
     })
 }
 

@@ -142,3 +142,14 @@ test "a ring is found inside a pencil circle of any size" {
   for question in 0..10 { paper.circle(question, question % 5, width, 0.65) }
   expect_lined_up(paper, Scanner { degrees: 2.0 })
 }
+
+test "the shadow of a fold beside the orientation mark doesn't spoil it" {
+  var paper = Paper.print(card, 6.0)
+  paper.crease(
+    card.orientation_marks[0].plus(Point { x: each(0.0, 3.5), y: 0.0 }),
+    each(45.0, 90.0),
+    2.0,
+    0.6,
+  )
+  expect_lined_up(paper, Scanner { degrees: 2.0 })
+}
