@@ -148,13 +148,16 @@ fn depth_in_oval(offset: Point, across: F64, down: F64) -> F64 {
 }
 
 pub fn Paper.line(edit self, points: [Point], width: F64, darkness: F64) {
-  start = points.first() else return
+  if points.is_empty() { return }
+  middle = Point { x: points.sum(point => point.x), y: points.sum(point => point.y) }.scaled(
+    1.0 / F64(points.size)
+  )
   var reach = 0.0
-  for point in points { reach = max(reach, point.distance(start) + width) }
-  @paint(start, reach, darkness, 0.0, offset => {
+  for point in points { reach = max(reach, point.distance(middle) + width) }
+  @paint(middle, reach, darkness, 0.0, offset => {
     var nearest = reach
     for at in 1..points.size {
-      nearest = min(nearest, distance_to_segment(start.plus(offset), points[at - 1], points[at]))
+      nearest = min(nearest, distance_to_segment(middle.plus(offset), points[at - 1], points[at]))
     }
 
     width / 2.0 - nearest
