@@ -11,8 +11,10 @@ There are none.
 5. A student's mark or circled answer is never silently dropped, however often they pick the same letter.
 6. A bubble with no pencil in it is never an answer, and nor is an erasure or the form's own print.
 7. A crooked, faint or upside-down scan gives no answer that differs from the paper.
+8. A question with a bubble that's half or more hidden or gone is doubtful, and that bubble is a suspect.
+9. A damaged sheet never gives an answer that differs from the paper, whether by a wrong way up, a slipped grid or a patch.
 
-README.md gives the limits of rules 2, 5, 6 and 7, where a scan has lost a mark, can't tell it from print, from an erasure or from the paper, or fits the template in the wrong place.
+README.md gives the limits of rules 2 and 5 to 9, where a scan has lost a mark, can't tell it from print, from an erasure or from the paper, or fits the template in the wrong place.
 
 ## Other rules
 - A pencil line that runs at least three quarters of the way round a bubble, on its ring or out to one and a half times the ring's width, makes the question doubtful, even beside a good fill. The bubble is a suspect, and the reason is a partial mark, unless the question is illegible. A circle is never an answer, and a properly filled bubble is read as a fill, circled or not.
@@ -37,6 +39,7 @@ README.md gives the limits of rules 2, 5, 6 and 7, where a scan has lost a mark,
 - A ring shows if three quarters of its line is darker than the paper by 5% of black, and by twice the scan's noise. If pencil lies on the paper just outside it, the paper inside it and farther out is used.
 - An orientation mark shows if it's a solid square that's at least half as dark as the corner marks. Its side is within 1.3 times theirs, and its width and height within 1.2 times each other. A pencil line across it doesn't matter.
 - An orientation fits if it shows every orientation mark and 90% of the rings. A sheet is refused if two fit.
-- A sheet is refused if it lacks a corner mark, over 2% of its rings, or all the rings of one question. With less damage, just those questions are doubtful.
-- The library can't tell apart two forms that have the same marks and rings.
+- A sheet may lack one corner mark and up to a tenth of its rings. A question with a ring that doesn't show is illegible.
+- A sheet that lacks a corner mark, over 2% of its rings, or all the rings of one question is refused if the template would show at least as many rings a whole row or column away.
+- A question with damage within one ring's width of its rings may go for review. The others are read as on the whole sheet, so nothing is learned from a lost mark or a hidden bubble.
 - Both output arrays need room for every question. Items beyond those that are filled in are left alone.
