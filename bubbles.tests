@@ -612,3 +612,57 @@ test "a pencil line across the orientation mark doesn't spoil it" {
   paper.line([Point { x: 20.0, y: 9.0 }, Point { x: 36.0, y: 16.0 }], 0.5, 0.65)
   expect Results.read(paper, askew).answers == filled_answers
 }
+
+fn at_mm(x: F64, y: F64) -> Point { Point { x, y } }
+
+// Returns the whole numbers from `first` to `last`.
+fn span(first: Int, last: Int) -> List<Int> { List.filled_by(last - first + 1, at => first + at) }
+
+// The sample form with squares of darkness 92%, and a fill in each question but those given. Here
+// and below, questions are numbered from 1.
+fn office_sheet(unmarked: [Int] = [], layout: Form = form.letter()) -> Paper {
+  var paper = printed(layout)
+  for center in layout.orientation_marks + layout.corners() {
+    paper.patch(center, form.mark_size, form.mark_size, 0.0, 0.92)
+  }
+
+  for question in 0..100 {
+    if not unmarked.has(question + 1) { paper.fill(question, question % 5, 0.65) }
+  }
+
+  paper
+}
+
+// A lid or a patch of darkness 95% has this gray.
+const black_lid = 31.0
+
+fn either_way_up(lid: F64 = 250.0) -> Scanner { Scanner { degrees: each(1.5, 178.0), lid } }
+
+// The `hidden` questions have to be illegible, and any but those `near` them have to be answered.
+fn expect_damage(results: Results, hidden: [Int], near: [Int]) {
+  for question, answer in results.answers {
+    if hidden.has(question + 1) {
+      expect answer.status == doubtful
+      expect results.review.any(
+        item => item.question == question and item.reason == output.illegible
+      )
+    } else {
+      expect answer == filled_answers[question]
+        or (near.has(question + 1) and answer.status == doubtful)
+    }
+  }
+}
+
+test "the corner of a black patch isn't a fill, and a light one doesn't blank a fill" {
+  var paper = office_sheet(span(5, 8))
+  if each(false, true) {
+    paper.label(at_mm(52.5, 80.5), at_mm(66.0, 108.5), 0.95)
+  } else {
+    for question in 4..8 { paper.fill(question, 4, 0.65) }
+    paper.label(at_mm(51.5, 80.5), at_mm(66.0, 108.5), 0.15)
+  }
+
+  results = Results.read(paper, either_way_up())
+  expect_damage(results, span(5, 8), [4, 9] + span(30, 33))
+  for question in 4..8 { expect results.keeps(question, 4) }
+}

@@ -296,6 +296,37 @@ pub fn Paper.white_around(edit self, center: Point, spared: F64, radius: F64) {
   }
 }
 
+// Sticks an opaque label on the paper, from its top left corner to its bottom right.
+pub fn Paper.label(edit self, from: Point, to: Point, darkness: F64) {
+  @patch(from.plus(to).scaled(0.5), to.x - from.x, to.y - from.y, 0.0, darkness)
+}
+
+// The same, about a center, and turned clockwise.
+pub fn Paper.patch(edit self, center: Point, width: F64, height: F64, degrees: F64, darkness: F64) {
+  turn = Point { x: degrees.to_radians().cos(), y: degrees.to_radians().sin() }
+  @cover(center, width.hypot(height) / 2.0, darkness, offset => {
+    Point { x, y } = offset.over(turn)
+    min(width / 2.0 - x.abs(), height / 2.0 - y.abs())
+  })
+}
+
+// A round sticker, or a punched hole that shows a lid of this darkness.
+pub fn Paper.sticker(edit self, center: Point, radius: F64, darkness: F64) {
+  @cover(center, radius, darkness, offset => radius - offset.length())
+}
+
+// Like `paint`, but it hides what's under the shape.
+fn Paper.cover(edit self, center: Point, reach: F64, darkness: F64, depth: fn(Point) -> F64) {
+  for y in @span(center.y, reach, @dots.size / @columns) {
+    for x in @span(center.x, reach, @columns) {
+      point = Point { x: F64(x) + 0.5, y: F64(y) + 0.5 }.scaled(1.0 / @dots_per_mm)
+      covered = (depth(point.minus(center)) * @dots_per_mm + 0.5).clamp(0.0, 1.0)
+      edit light = @dots[y * @columns + x]
+      light += covered * (1.0 - darkness - light)
+    }
+  }
+}
+
 // Returns the share of the light that's reflected at a point, or none if it's off the paper.
 pub fn Paper.light_at(self, point: Point) -> F64? {
   (x, y) = (point.x * @dots_per_mm - 0.5, point.y * @dots_per_mm - 0.5)

@@ -312,7 +312,7 @@ fn find_site(plane: Plane, grid: Grid, contrast: F64, noise: F64, bubble: Bubble
   Site {
     oval,
     label: bubble.label,
-    has_ring: rings.is_present(plane, oval, contrast, noise),
+    has_ring: rings.shows(plane, oval, contrast, noise),
     gray_around: oval.paper_around(plane, rings.paper_radius),
     gray_inside: oval.paper_around(plane, rings.inside_radius),
   }

@@ -3,6 +3,7 @@
 import ./geometry { Point, origin }
 import ./image { Plane }
 import ./oval { Oval, absorbed }
+import ./patches
 import ./ranks { quantile }
 
 // There's paper this far from a bubble's center, between it and its neighbors.
@@ -136,6 +137,12 @@ fn circle_means(patch: [F64], side: Int, circle: [Step]) -> List<F64> {
 fn summit(before: F64, best: F64, after: F64) -> F64 {
   curve = 2.0 * best - before - after
   if curve > 0.0 { (after - before) / (2.0 * curve) } else { 0.0 }
+}
+
+// Whether a ring is present, and not just a patch that's as dark as its line.
+pub fn shows(plane: Plane, ring: Oval, contrast: F64, noise: F64) -> Bool {
+  is_present(plane, ring, contrast, noise)
+    and not patches.hides(plane, ring, ring.paper_around(plane, paper_radius), contrast, noise)
 }
 
 // Whether there's ink or pencil on at least three quarters of the ring. A circle that only cuts

@@ -1,0 +1,73 @@
+// Tells whether a label, a tape or the scanner's lid hides part of a ring. Lengths are in the
+// ring's radii.
+//
+// A patch that's darker than the paper would pass for the ring's line, and for pencil. But it has
+// one gray from inside the ring to outside it, where print and pencil have a line or an edge.
+
+import ./geometry { Point }
+import ./image { Plane }
+import ./oval { Oval, absorbed }
+
+// A part of a patch. The points of each row are at one distance from the bubble's center, and the
+// first row rules out most bubbles. If the shape is darker than `darkest`, it may be a fill.
+data Shape { rows: List<List<Point>>, darkest: F64 = F64.infinity() }
+
+// The edge or the corner of a patch, which goes farther than a fill spills.
+const wedge = Shape { rows: [1.75, 1.55, 1.35, 1.15, 1.0, 0.85].map(radius => arc(radius, 75.0)) }
+
+// The end of a tape, which goes farther than two fills that run together.
+const tape = Shape { rows: [1.5, 4.0, 3.4, 2.8, 2.2, 1.2, 1.0, 0.85].map(chord) }
+
+// A light patch that barely covers the ring. The ring would show through an erasure.
+const spot = Shape { rows: [1.0, 0.7, 0.85, 1.1].map(radius => arc(radius, 180.0)), darkest: 0.2 }
+
+const shapes: List<Shape> = turned(wedge, 24) + turned(tape, 96) + turned(spot, 8)
+
+fn toward(degrees: F64) -> Point {
+  Point { x: degrees.to_radians().cos(), y: degrees.to_radians().sin() }
+}
+
+fn arc(radius: F64, degrees: F64) -> List<Point> {
+  List.filled_by(7, at => toward(degrees * F64(at - 3) / 6.0).scaled(radius))
+}
+
+fn chord(radius: F64) -> List<Point> {
+  [-0.45, 0.0, 0.45].map(y => Point { x: (radius * radius - y * y).sqrt(), y })
+}
+
+fn turned(shape: Shape, steps: Size) -> List<Shape> {
+  List.filled_by(steps, step => {
+    turn = toward(360.0 * F64(step) / F64(steps))
+    Shape { ..shape, rows: shape.rows.map(row => row.map(point => point.times(turn))) }
+  })
+}
+
+// `paper` is the gray around the ring. `contrast` is the share of light that a corner mark absorbs,
+// and `noise` is in grays.
+pub fn hides(plane: Plane, ring: Oval, paper: F64, contrast: F64, noise: F64) -> Bool {
+  grain = noise / paper / contrast
+  shapes.any(shape => is_covered(shape, grain, point => {
+    absorbed(plane.gray_at(ring.pixel_at(point)), paper) / contrast
+  }))
+}
+
+// Whether the whole shape has one darkness. `grain` is how much noise makes that vary.
+fn is_covered(shape: Shape, grain: F64, darkness_at: fn(Point) -> F64) -> Bool {
+  var lightest = F64.infinity(), darkest = 0.0
+  for row in shape.rows {
+    var total = 0.0
+    for point in row {
+      darkness = darkness_at(point)
+      if darkness < max(0.03, darkest / 2.0 - grain) { return false }
+      total += darkness
+    }
+
+    mean = total / F64(row.size)
+    (lightest, darkest) = (min(lightest, mean), max(darkest, mean))
+
+    // A ring can show a little through a black label.
+    if darkest - lightest > 0.025 + 0.05 * lightest * lightest + grain { return false }
+  }
+
+  lightest >= max(0.05, 2.0 * grain) and lightest <= shape.darkest
+}
