@@ -21,6 +21,8 @@ pub data Summary {
   degrees: F64,
   // The writer's usual mark, where 1,000 is the sheet's black. It's 0 if there's none.
   mark_darkness: Darkness,
+  // How many of the template's rings didn't show. Their questions are doubtful.
+  missing_rings: Int,
 }
 
 // Fills in an answer for each of the template's questions, and lists the doubtful ones in `review`.
@@ -74,7 +76,12 @@ export fn read_sheet(
   })
 
   review_count = output.fill_in(readings, writer, edit answers, edit review)
-  Summary { review_count, degrees: sheet.degrees, mark_darkness: writer.typical }
+  Summary {
+    review_count,
+    degrees: sheet.degrees,
+    mark_darkness: writer.typical,
+    missing_rings: sheet.missing_rings(),
+  }
 }
 
 // Returns a line of English that says what a problem is. It has no zero byte after it.

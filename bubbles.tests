@@ -581,15 +581,20 @@ fn filled_letter() -> Paper {
 const filled_answers: List<Answer> =
   List.filled_by(100, question => Answer { status: answered, choices: 1 << (question % 5) })
 
-fn expect_unknown_way_up(paper: Paper, scanner: Scanner) {
+// Reads the paper as the sample form.
+fn expect_refused(paper: Paper, scanner: Scanner, expected: Problem) {
   untouched = Output {
     answers: List.filled(100, stale_answer),
     review: List.filled(100, stale_review),
   }
 
   var out = copy untouched
-  expect out.read(paper.form, scanner.scan(paper).image()) fails :orientation_unknown
-  expect out == untouched
+  _ = out.read(form.letter(), scanner.scan(paper).image()) catch Problem(problem) {
+    expect problem == expected and out == untouched
+    return
+  }
+
+  panic("the sheet was read")
 }
 
 test "a logo across from the orientation mark doesn't pass for it in a mirror image" {
@@ -597,14 +602,14 @@ test "a logo across from the orientation mark doesn't pass for it in a mirror im
   paper.block(Point { x: 185.0, y: 13.0 }, 16.0, 10.0, 0.8)
   scanner = Scanner { degrees: each(1.5, 181.0) }
   expect Results.read(paper, scanner).answers == filled_answers
-  expect_unknown_way_up(paper, Scanner { ..scanner, is_mirrored: true })
+  expect_refused(paper, Scanner { ..scanner, is_mirrored: true }, :orientation_unknown)
 }
 
 test "a round blot doesn't pass for a missing orientation mark" {
   var paper = filled_letter()
   paper.white_out(paper.form.orientation_marks[0], 5.0)
   paper.disc(Point { x: 188.0, y: 268.0 }, 3.0, 0.65)
-  expect_unknown_way_up(paper, askew)
+  expect_refused(paper, askew, :orientation_unknown)
 }
 
 test "a pencil line across the orientation mark doesn't spoil it" {
@@ -665,4 +670,37 @@ test "the corner of a black patch isn't a fill, and a light one doesn't blank a 
   results = Results.read(paper, either_way_up())
   expect_damage(results, span(5, 8), [4, 9] + span(30, 33))
   for question in 4..8 { expect results.keeps(question, 4) }
+}
+
+test "a label over five questions sends just those for review" {
+  var paper = office_sheet()
+  paper.label(at_mm(66.0, 122.5), at_mm(105.0, 157.5), each(0.0, 0.95))
+  results = Results.read(paper, either_way_up())
+  expect_damage(results, span(36, 40), [35, 41])
+  expect results.summary.missing_rings == 25
+}
+
+test "a sheet that lacks over a tenth of its rings is refused" {
+  var paper = office_sheet()
+  paper.label(at_mm(66.0, 87.5), at_mm(105.0, 164.5), 0.0)
+  expect_refused(paper, either_way_up(), :rings_misplaced)
+}
+
+// Every ring, letter and fill is a row too low.
+fn slipped_sheet() -> Paper {
+  rows = form.letter().rows.map(row => row.map(bubble => {
+    Bubble { ..bubble, center: bubble.center.plus(at_mm(0.0, 7.0)) }
+  }))
+
+  office_sheet(layout: Form { ..form.letter(), rows })
+}
+
+test "a grid that's a row too low is refused" {
+  expect_refused(slipped_sheet(), either_way_up(), :rings_misplaced)
+}
+
+test "a sheet whose last row is hidden is refused, since its grid may have slipped" {
+  var paper = office_sheet()
+  paper.label(at_mm(20.0, 220.5), at_mm(196.0, 230.0), 0.0)
+  expect_refused(paper, either_way_up(), :rings_misplaced)
 }

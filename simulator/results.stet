@@ -2,11 +2,11 @@
 
 import ./paper { Paper }
 import ./scanner { Scanner }
-import /bubbles
+import /bubbles { Summary }
 import /src/output { Answer, Region, Review, answered, blank, doubtful, multiple }
 import /src/template { Kind }
 
-pub data Results { answers: List<Answer>, review: List<Review> }
+pub data Results { answers: List<Answer>, review: List<Review>, summary: Summary }
 
 pub fn Results.read(paper: Paper, scanner: Scanner) -> Results {
   count = paper.form.rows.size
@@ -16,7 +16,7 @@ pub fn Results.read(paper: Paper, scanner: Scanner) -> Results {
   template = paper.form.template(paper.form.questions())
   summary = bubbles.read_sheet(template, scanner.scan(paper).image(), edit answers, edit review)
   review.truncate(summary.review_count)
-  Results { answers, review }
+  Results { answers, review, summary }
 }
 
 // Whether the question is answered with just this choice, or is up for review with it as a suspect.

@@ -10,6 +10,7 @@ import ./problem { Problem }
 import ./ranks { quantile }
 import ./rings
 import ./sharpness
+import ./slips
 import ./squares
 import ./template { Bubble, Template }
 import ./warp { Sighting, Warp }
@@ -82,7 +83,7 @@ pub fn register(template: Template, image: Bitmap) -> Registration fails Problem
     match try_each(template, image, overview, placements) {
       :lacks_marks => if furthest == :no_corner_marks { furthest = :orientation_unknown }
       :lacks_rings => furthest = :rings_misplaced
-      :fits(only) => return accept(only)
+      :fits(only) => return accept(template, only)
     }
   }
 
@@ -191,16 +192,27 @@ fn try_placement(
   if candidate.lacks_at_most(10) { :fits(candidate) } else { :lacks_rings }
 }
 
-fn accept(take only: Registration) -> Registration fails Problem {
+fn accept(template: Template, take only: Registration) -> Registration fails Problem {
   claim if succeeds { identical(result, only) }
+  claim if succeeds {
+    only.is_nearly_whole() or not only.may_have_slipped(template)
+  }
 
   if only.is_too_coarse() { fail :too_coarse }
-
-  // A grid that has slipped by a whole row or column still matches nearly everywhere, and would
-  // give each answer to its neighbor. The rings that are missing at its edge are the only sign.
-  has_every_question = only.sites.all(question => question.any(site => site.has_ring))
-  if not (has_every_question and only.lacks_at_most(2)) { fail :rings_misplaced }
+  if not only.is_nearly_whole() and only.may_have_slipped(template) { fail :rings_misplaced }
   only
+}
+
+// Whether too little is missing for the grid to have slipped, which loses the rings at its edge.
+fn Registration.is_nearly_whole(self) -> Bool {
+  @lacks_at_most(2) and @sites.all(question => question.any(site => site.has_ring))
+}
+
+fn Registration.may_have_slipped(self, template: Template) -> Bool {
+  slips.is_possible(
+    template,
+    center => find_site(@plane, @grid, @contrast, @noise, Bubble { center }).has_ring,
+  )
 }
 
 pub fn Registration.all_sites(self) -> List<Site> {
@@ -209,10 +221,11 @@ pub fn Registration.all_sites(self) -> List<Site> {
   @sites.flat_map(question => question)
 }
 
+pub fn Registration.missing_rings(self) -> Int { @all_sites().count(site => not site.has_ring) }
+
 // Whether no more than this percentage of the rings are missing.
 fn Registration.lacks_at_most(self, percent: u8) -> Bool {
-  sites = @all_sites()
-  sites.count(site => not site.has_ring) * 100 <= percent * sites.size
+  @missing_rings() * 100 <= percent * @all_sites().size
 }
 
 fn Registration.is_too_coarse(self) -> Bool {
@@ -274,7 +287,8 @@ fn fit_rings(template: Template, image: Bitmap, flat: Warp, contrast: F64) -> Re
   plane = image.shrink(place_bubble(template, flat, template.corners[0]).width() / cells_in_bubble)
   corner_marks = template.corners.map(corner => place_mark(template, flat, corner))
   noise = sharpness.noise(plane, corner_marks)
-  scale = rings.best_scale(plane, some_bubbles(template, flat))
+  some_bubbles = template.some_centers(16).map(center => place_bubble(template, flat, center))
+  scale = rings.best_scale(plane, some_bubbles)
   (width, height) = (template.bubble_width * scale, template.bubble_height * scale)
 
   var sightings = List<Sighting>()
@@ -320,13 +334,6 @@ fn find_site(plane: Plane, grid: Grid, contrast: F64, noise: F64, bubble: Bubble
 
 fn place_bubble(template: Template, warp: Warp, center: Point) -> Oval {
   Oval.place(warp, center, template.bubble_width, template.bubble_height)
-}
-
-// Returns 16 bubbles from all over the form, or all of them if it has fewer.
-fn some_bubbles(template: Template, warp: Warp) -> List<Oval> {
-  centers = template.questions.flat_map(question => question.bubbles.map(bubble => bubble.center))
-  count = min(centers.size, 16)
-  List.filled_by(count, at => place_bubble(template, warp, centers[at * centers.size / count]))
 }
 
 fn degrees_turned(template: Template, warp: Warp) -> F64 {

@@ -55,6 +55,17 @@ pub fn Template.check(self) fails Problem {
   if @find_overlap() is some(index) { fail :misplaced_bubble(index) }
 }
 
+pub fn Template.centers(self) -> List<Point> {
+  @questions.flat_map(question => question.bubbles.map(bubble => bubble.center))
+}
+
+// Returns the centers of this many bubbles from all over the form, or all of them if it has fewer.
+pub fn Template.some_centers(self, most: u8) -> List<Point> {
+  centers = @centers()
+  count = min(centers.size, most)
+  List.filled_by(count, at => centers[at * centers.size / count])
+}
+
 // Returns a question that has a bubble on top of an earlier one. One mark would answer for both.
 fn Template.find_overlap(self) -> Int? {
   // In these units, each bubble is a circle that's 1 across.
