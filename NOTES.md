@@ -36,7 +36,7 @@ README.md gives the limits of rules 2 and 5 to 9, where a scan has lost a mark, 
 - Two marks in a single-choice question are `multiple` if the second is at least 70% as dark as the first, and doubtful if not.
 - A multiple-choice question is answered with all of its marks, and is never `multiple`.
 - A printed letter is learned from at least three unfilled bubbles with its label, most of them with no stroke. If it can't be, those bubbles usually go for review, and one that's a quarter bare is never an answer.
-- A ring shows if three quarters of its line is darker than the paper by 5% of black, and by twice the scan's noise. If pencil lies on the paper just outside it, the paper inside it and farther out is used.
+- A ring shows if three quarters of its line is darker than the paper by 5% of black, and by twice the scan's noise. On paper that's darker than gray 100, it takes as many grays as it would there. If pencil lies on the paper just outside it, the paper inside it and farther out is used.
 - A ring doesn't show if a patch hides part of it. That's one even gray from inside the ring to well outside it, or over half of the ring if it's under 20% of black. Pencil that's as even and spills as far counts too.
 - An orientation mark shows if it's a solid square that's at least half as dark as the corner marks. Its side is within 1.3 times theirs, and its width and height within 1.2 times each other. A pencil line across it doesn't matter.
 - An orientation fits if it shows every orientation mark and 90% of the rings. A sheet is refused if two fit.

@@ -680,6 +680,14 @@ test "a label over five questions sends just those for review" {
   expect results.summary.missing_rings == 25
 }
 
+test "a sheet that lacks just a tenth of its rings is read" {
+  var paper = office_sheet()
+  paper.label(at_mm(66.0, 87.5), at_mm(105.0, 157.5), each(0.0, 0.95))
+  results = Results.read(paper, either_way_up())
+  expect_damage(results, span(31, 40), [30, 41])
+  expect results.summary.missing_rings == 50
+}
+
 test "a sheet that lacks over a tenth of its rings is refused" {
   var paper = office_sheet()
   paper.label(at_mm(66.0, 87.5), at_mm(105.0, 164.5), 0.0)
@@ -703,4 +711,43 @@ test "a sheet whose last row is hidden is refused, since its grid may have slipp
   var paper = office_sheet()
   paper.label(at_mm(20.0, 220.5), at_mm(196.0, 230.0), 0.0)
   expect_refused(paper, either_way_up(), :rings_misplaced)
+}
+
+test "a black label doesn't darken the sheet's black" {
+  var paper = printed(card)
+  paper.fade(0.5)
+  for question in 0..10 { paper.fill(question, 0, 0.35) }
+  whole = Results.read(paper, askew).summary.mark_darkness
+
+  paper.label(at_mm(51.0, 48.0), at_mm(64.0, 62.0), 0.95)
+  expect (Results.read(paper, askew).summary.mark_darkness - whole).abs() <= 10
+}
+
+test "the erasures beside hidden marks don't become the writer's usual mark" {
+  var paper = printed(form.grid(80.0, 180.0, 1, 20))
+  for question in 0..3 { paper.fill(question, 0, 0.65) }
+  paper.fill(0, 1, 0.14)
+  for question in 8..13 {
+    paper.fill(question, 1, 0.14)
+    paper.fill(question, 4, 0.65)
+  }
+
+  paper.label(at_mm(50.0, 76.0), at_mm(64.0, 111.0), 0.0)
+  results = Results.read(paper, askew)
+  expect results.summary.mark_darkness >= 600 and results.answers[0].choices == 1
+}
+
+test "a black label doesn't make the white bubbles near it seem tinted" {
+  var paper = printed(form.grid(80.0, 400.0, 1, 50).with_choices(2))
+  for question in 0..50 {
+    paper.tint_around(question, 0.15)
+    paper.dot(question, 0, 4.6, 0.3)
+  }
+
+  for first in [20, 25] {
+    paper.patch(paper.form.center(first, 0).plus(at_mm(3.0, 3.5)), 30.0, 14.0, 0.0, 0.95)
+  }
+
+  paper.patch(paper.form.center(27, 0), 30.0, 7.0, 0.0, 0.95)
+  expect Results.read(paper, askew).answers[23] == Answer { status: answered, choices: 1 }
 }

@@ -36,9 +36,7 @@ type Ray { points: List<Point>, print: Profile } where points.size == print.size
 pub type Finder { rays: List<Ray>, black: F64 } where not rays.is_empty()
 
 pub fn Finder.learn(sheet: Registration, tone: Tone, black: F64) -> Finder {
-  require sheet.has_sites()
-
-  sites = sheet.all_sites()
+  sites = sheet.all_sites().filter(site => site.has_ring)
   var rays = List<Ray>(), inks = List.filled(sites.size, 0.0)
   for direction in compass {
     points = points_toward(sheet, direction)
@@ -46,15 +44,20 @@ pub fn Finder.learn(sheet: Registration, tone: Tone, black: F64) -> Finder {
     // For each point, its darkness at every site.
     seen = points.map(point => sites.map(site => darkness_at(sheet, site, black, point)))
     for at in 0..inks.size { inks[at] += ring_ink(seen.map(all => all[at])) }
-    rays.push(Ray { points, print: seen.map(all => max(0.0, quantile(all, bare_share))) })
+    rays.push(Ray { points, print: seen.map(all => max(0.0, shared_part(all))) })
   }
 
   // A line falls differently on the pixels each time, so what they all share is thinner than any.
-  ink = (1.0 + tone.ink_variation) * quantile(inks, bare_share)
+  ink = (1.0 + tone.ink_variation) * shared_part(inks)
   shared_ink = rays.sum(ray => ring_ink(ray.print))
   factor = if shared_ink > 0.0 { ink / shared_ink } else { 1.0 }
   for edit ray in rays { ray.print = ray.print.map(darkness => darkness * factor) }
   Finder { rays, black }
+}
+
+// Returns how much print the bubbles share, given how much each has.
+fn shared_part(amounts: [F64]) -> F64 {
+  if amounts.is_empty() { 0.0 } else { quantile(amounts, bare_share) }
 }
 
 // A circle may be round even if its ring is flat, so a ray goes just as far on the short side.

@@ -17,6 +17,8 @@ pub data Measure {
   may_be_print: Bool = false,
   // True if a pencil line runs around the bubble, on its ring or outside it.
   is_circled: Bool = false,
+  // True if the ring is missing, so that the bubble may have had any mark.
+  is_hidden: Bool = false,
 }
 
 pub data Writer {
@@ -54,10 +56,12 @@ fn Measure.is_plain_stroke(self) -> Bool {
 
 // Returns the darkness of a question's likeliest mark, or none if it has nothing like one.
 pub fn darkest_fill(bubbles: [Measure]) -> Darkness? {
+  // Beside a hidden bubble, what's too light for a mark is likely an erasure.
+  lightest = if bubbles.any(bubble => bubble.is_hidden) { lightest_mark } else { noise_darkness }
   bubbles
     .filter(bubble => bubble.is_legible and bubble.is_filled() and not bubble.may_be_print)
     .map(bubble => bubble.darkness)
-    .filter(darkness => darkness >= noise_darkness)
+    .filter(darkness => darkness >= lightest)
     .max()
 }
 

@@ -138,6 +138,7 @@ fn measure_site(
       and not background.lettered.has(site.label)
       and shows_paper(picture),
     is_circled,
+    is_hidden: not site.has_ring,
   }
 }
 

@@ -288,7 +288,7 @@ fn fit_rings(template: Template, image: Bitmap, flat: Warp, contrast: F64) -> Re
   corner_marks = template.corners.map(corner => place_mark(template, flat, corner))
   noise = sharpness.noise(plane, corner_marks)
   some_bubbles = template.some_centers(16).map(center => place_bubble(template, flat, center))
-  scale = rings.best_scale(plane, some_bubbles)
+  scale = rings.best_scale(plane, some_bubbles, contrast, noise)
   (width, height) = (template.bubble_width * scale, template.bubble_height * scale)
 
   var sightings = List<Sighting>()

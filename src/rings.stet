@@ -2,7 +2,7 @@
 
 import ./geometry { Point, origin }
 import ./image { Plane }
-import ./oval { Oval, absorbed }
+import ./oval { Oval }
 import ./patches
 import ./ranks { quantile }
 
@@ -53,11 +53,16 @@ fn quarters_of(circle: [Step]) -> [List<Step>; 4] {
 
 // Returns the factor by which the printed rings are larger than these. A template that was made
 // with a ruler is a little off, and a circle of the wrong size would settle against one side of its
-// ring.
-pub fn best_scale(plane: Plane, expected: [Oval]) -> F64 {
+// ring. A ring that doesn't show at any size has no say.
+pub fn best_scale(plane: Plane, expected: [Oval], contrast: F64, noise: F64) -> F64 {
   scales = [1.0, 0.96, 1.04, 0.92, 1.08, 0.88, 1.12]
+  showing = expected.filter(ring => scales.any(scale => {
+    resized = ring.scaled(scale)
+    shows(plane, resized.moved(best_offset(plane, resized, :wide)), contrast, noise)
+  }))
+
   totals = scales.map(scale => {
-    scores = expected.map(ring => {
+    scores = showing.map(ring => {
       scores_around(plane, ring.scaled(scale), :wide).max() else never
     })
 
@@ -163,7 +168,8 @@ pub fn is_present(plane: Plane, ring: Oval, contrast: F64, noise: F64) -> Bool {
   is_darker(paper, clear, contrast, noise) and is_darker(line, clear, contrast, noise)
 }
 
-// In a faint scan, the first test alone would find rings in the noise of bare paper.
+// In a faint scan, the first test alone would find rings in the noise of bare paper. On a black
+// lid, a gray or two is a large share of the light, so no paper counts as darker than gray 100.
 fn is_darker(gray: F64, paper: F64, contrast: F64, noise: F64) -> Bool {
-  absorbed(gray, paper) >= 0.05 * contrast and paper - gray >= 2.0 * noise
+  paper - gray >= 0.05 * contrast * max(paper, 100.0) and paper - gray >= 2.0 * noise
 }

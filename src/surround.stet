@@ -37,9 +37,10 @@ fn at_every_angle(y: F64, share: F64) -> List<Line> {
 pub fn white_bubbles(sheet: Registration) -> List<List<Site>> {
   claim result.size == sheet.sites.size
 
-  lightest = sheet.sites.map(question => copy question.max_by(site => site.gray_inside))
+  showing = sheet.sites.map(question => question.filter(site => site.has_ring))
+  lightest = showing.map(question => copy question.max_by(site => site.gray_inside))
   List.filled_by(sheet.sites.size, at => {
-    whites = sheet.sites[at].filter(site => is_on_tint(sheet, site))
+    whites = showing[at].filter(site => is_on_tint(sheet, site))
     if whites.is_empty() { return whites }
 
     limit = lightest_nearby(lightest, at) else return whites
