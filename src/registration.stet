@@ -11,9 +11,10 @@ import ./ranks { quantile }
 import ./rings
 import ./sharpness
 import ./slips
+import ./spotter { Spotter }
 import ./squares
 import ./template { Bubble, Template }
-import ./warp { Sighting, Warp }
+import ./warp { Warp }
 
 // A bubble, as it was found in the image.
 pub data Site {
@@ -48,9 +49,8 @@ pub fn Registration.has_sites(self) -> Bool { not @sites.is_empty() and not @sit
 // Dark cutoffs come first, since they also separate a mark from pencil that touches it.
 const cutoffs = [0.3, 0.5, 0.7, 0.82, 0.92]
 
-// How many cells the planes have across a corner mark, and across a bubble.
+// How many cells the overview has across a corner mark.
 const cells_in_mark = 21.0
-const cells_in_bubble = 16.0
 
 // If a bubble is narrower than this, in pixels or in blurred edges, a tick in it looks like an
 // erasure.
@@ -284,25 +284,11 @@ fn is_within(length: F64, other: F64, factor: F64) -> Bool {
 fn fit_rings(template: Template, image: Bitmap, flat: Warp, contrast: F64) -> Registration? {
   claim if result is some(sheet) { has_own_sites(sheet, template) }
 
-  plane = image.shrink(place_bubble(template, flat, template.corners[0]).width() / cells_in_bubble)
   corner_marks = template.corners.map(corner => place_mark(template, flat, corner))
-  noise = sharpness.noise(plane, corner_marks)
-  some_bubbles = template.some_centers(16).map(center => place_bubble(template, flat, center))
-  scale = rings.best_scale(plane, some_bubbles, contrast, noise)
-  (width, height) = (template.bubble_width * scale, template.bubble_height * scale)
+  spotter = Spotter(template, image, flat, corner_marks, contrast)
+  bent = try flat.bent_to(spotter.sight(flat, template.centers()), spotter.tolerance())
 
-  var sightings = List<Sighting>()
-  for question in template.questions {
-    for bubble in question.bubbles {
-      expected = Oval.place(flat, bubble.center, width, height)
-      offset = rings.best_offset(plane, expected, :wide)
-      if not rings.is_present(plane, expected.moved(offset), contrast, noise) { continue }
-      shift = Point { x: offset.x * width / 2.0, y: offset.y * height / 2.0 }
-      sightings.push(Sighting { point: bubble.center, shift })
-    }
-  }
-
-  bent = try flat.bent_to(sightings, 0.06 * min(width, height))
+  Spotter { plane, noise, width, height, .. } = take spotter
   grid = Grid { warp: bent, ring_width: width, ring_height: height }
   sites = template.questions.map(
     question => question.bubbles.map(bubble => find_site(plane, grid, contrast, noise, bubble))
@@ -330,10 +316,6 @@ fn find_site(plane: Plane, grid: Grid, contrast: F64, noise: F64, bubble: Bubble
     gray_around: oval.paper_around(plane, rings.paper_radius),
     gray_inside: oval.paper_around(plane, rings.inside_radius),
   }
-}
-
-fn place_bubble(template: Template, warp: Warp, center: Point) -> Oval {
-  Oval.place(warp, center, template.bubble_width, template.bubble_height)
 }
 
 fn degrees_turned(template: Template, warp: Warp) -> F64 {

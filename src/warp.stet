@@ -17,7 +17,7 @@ pub type Warp {
   bend: List<Point>,
 } where perspective.size == 8 and bend.size == term_count
 
-// What was printed at `point` was seen where the warp puts `point + shift`.
+// What was printed at `point` was seen where the warp puts `point + shift`, if it has no bend.
 pub data Sighting { point: Point, shift: Point }
 
 // Returns the warp that takes each printed corner exactly to where it was seen.
@@ -44,8 +44,8 @@ pub fn Warp.apply(self, point: Point) -> Point {
   )
 }
 
-// Returns this warp with the bend that best explains the sightings, which were made with no bend.
-// One that's much farther than `tolerance` from what the others say counts for little.
+// Returns this warp with the bend that best explains the sightings. One that's much farther than
+// `tolerance` from what the others say counts for little.
 pub fn Warp.bent_to(self, sightings: [Sighting], tolerance: F64) -> Warp? {
   var warp = copy self
 
@@ -87,7 +87,8 @@ fn Warp.terms(self, point: Point) -> [F64; term_count] {
   [1.0, x, y, x * x, x * y, y * y, x * x * x, x * x * y, x * y * y, y * y * y]
 }
 
-fn Warp.shift_at(self, point: Point) -> Point {
+// Returns how far the bend moves a point, in the template's units.
+pub fn Warp.shift_at(self, point: Point) -> Point {
   var shift = origin
   for at, term in @terms(point) { shift = shift.plus(@bend[at].scaled(term)) }
   shift

@@ -1,0 +1,58 @@
+// Looks for a form's rings near where a warp puts them, so that the warp can be bent to fit.
+
+import ./geometry { Point }
+import ./image { Bitmap, Plane }
+import ./oval { Oval }
+import ./rings
+import ./sharpness
+import ./template { Template }
+import ./warp { Sighting, Warp }
+
+// How many cells the plane has across a bubble.
+const cells_in_bubble = 16.0
+
+pub data Spotter {
+  plane: Plane,
+  // The share of the paper's light that a corner mark absorbs.
+  contrast: F64,
+  // How much the gray of bare paper varies in the plane.
+  noise: F64,
+  // The size of the printed rings, in the template's units.
+  width: F64,
+  height: F64,
+}
+
+pub fn Spotter.new(
+  template: Template,
+  image: Bitmap,
+  flat: Warp,
+  corner_marks: [Oval],
+  contrast: F64,
+) -> Spotter {
+  require not corner_marks.is_empty()
+
+  plane = image.shrink(place_bubble(template, flat, template.corners[0]).width() / cells_in_bubble)
+  noise = sharpness.noise(plane, corner_marks)
+  some_bubbles = template.some_centers(16).map(center => place_bubble(template, flat, center))
+  scale = rings.best_scale(plane, some_bubbles, contrast, noise)
+  (width, height) = (template.bubble_width * scale, template.bubble_height * scale)
+  Spotter { plane, contrast, noise, width, height }
+}
+
+fn place_bubble(template: Template, warp: Warp, center: Point) -> Oval {
+  Oval.place(warp, center, template.bubble_width, template.bubble_height)
+}
+
+// Returns a sighting of each of these rings that's found.
+pub fn Spotter.sight(self, warp: Warp, centers: [Point]) -> List<Sighting> {
+  centers.filter_map(center => {
+    expected = Oval.place(warp, center, @width, @height)
+    offset = rings.best_offset(@plane, expected, :wide)
+    if not rings.is_present(@plane, expected.moved(offset), @contrast, @noise) { return none }
+    shift = Point { x: offset.x * @width / 2.0, y: offset.y * @height / 2.0 }
+    some(Sighting { point: center, shift: warp.shift_at(center).plus(shift) })
+  })
+}
+
+// How far a true sighting may be from its ring, in the template's units.
+pub fn Spotter.tolerance(self) -> F64 { 0.06 * min(@width, @height) }
