@@ -21,6 +21,8 @@ pub data Summary {
   degrees: F64,
   // The writer's usual mark, where 1,000 is the sheet's black. It's 0 if there's none.
   mark_darkness: Darkness,
+  // The corner mark that wasn't used, from 1 to 4 in the template's order, or 0 if all were.
+  lost_corner: Int,
   // How many of the template's rings didn't show. Their questions are doubtful.
   missing_rings: Int,
 }
@@ -80,6 +82,7 @@ export fn read_sheet(
     review_count,
     degrees: sheet.degrees,
     mark_darkness: writer.typical,
+    lost_corner: sheet.lost_corner.map(corner => corner + 1) else 0,
     missing_rings: sheet.missing_rings(),
   }
 }

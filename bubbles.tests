@@ -751,3 +751,77 @@ test "a black label doesn't make the white bubbles near it seem tinted" {
   paper.patch(paper.form.center(27, 0), 30.0, 7.0, 0.0, 0.95)
   expect Results.read(paper, askew).answers[23] == Answer { status: answered, choices: 1 }
 }
+
+fn damage_of(results: Results) -> (Int, Int) {
+  (results.summary.lost_corner, results.summary.missing_rings)
+}
+
+test "a whole sheet has no lost corner and no missing rings" {
+  expect damage_of(Results.read(office_sheet(), either_way_up())) == (0, 0)
+}
+
+test "a sheet is read with any corner torn off, against a white lid or a black one" {
+  var paper = office_sheet()
+  corner = each(0..4)
+  paper.tear(corner, 30.0)
+  results = Results.read(paper, either_way_up(each(250.0, black_lid)))
+  expect results.answers == filled_answers and damage_of(results) == (corner + 1, 0)
+}
+
+test "a sheet is read with a staple through a corner mark" {
+  var paper = office_sheet()
+  paper.line([at_mm(6.0, 16.0), at_mm(16.0, 6.0)], 0.8, 0.8)
+  expect Results.read(paper, either_way_up()).answers == filled_answers
+}
+
+test "a sheet is read with a false square near its torn corner" {
+  var paper = office_sheet()
+  paper.tear(1, 30.0)
+  paper.square(at_mm(198.0, 18.0))
+  expect Results.read(paper, either_way_up()).answers == filled_answers
+}
+
+test "a torn sheet is read in a faint, shortened and tilted scan, with its erasures" {
+  var paper = office_sheet()
+  paper.tear(3, 30.0)
+  for question in 0..20 {
+    paper.disc(paper.form.center(question, (question + 2) % 5), 2.3, 0.14)
+  }
+
+  // The scanner's keystone narrows the top of the page, whichever way it's turned.
+  results = Results.read(paper, Scanner {
+    ..either_way_up(),
+    black: 120.0,
+    stretch: -0.02,
+    keystone: 0.005,
+  })
+
+  expect results.answers == filled_answers and results.summary.lost_corner == 4
+}
+
+test "a tear through some questions sends just those for review" {
+  var paper = office_sheet()
+  paper.tear(2, 116.0)
+  results = Results.read(paper, either_way_up(each(250.0, black_lid)))
+  expect_damage(results, span(96, 100), [94, 95])
+  expect results.summary.lost_corner == 3 and 18 <= results.summary.missing_rings <= 20
+}
+
+test "a sheet that has lost two corners is refused" {
+  var paper = office_sheet()
+  for corner in [2, 3] { paper.tear(corner, 30.0) }
+  expect_refused(paper, either_way_up(), :no_corner_marks)
+}
+
+test "a torn sheet is refused if it has lost its orientation mark, or is a mirror image" {
+  var paper = office_sheet()
+  is_mirrored = each(false, true)
+  if is_mirrored { paper.tear(2, 30.0) } else { paper.tear(0, 48.0) }
+  expect_refused(paper, Scanner { ..either_way_up(), is_mirrored }, :orientation_unknown)
+}
+
+test "a torn sheet whose grid is a row too low is refused" {
+  var paper = slipped_sheet()
+  paper.tear(3, 30.0)
+  expect_refused(paper, either_way_up(), :rings_misplaced)
+}

@@ -13,6 +13,8 @@ pub type Paper {
   // The share of the light that each dot reflects.
   dots: List<F64>,
   rng: Rng,
+  // How far along each edge each corner is torn off, clockwise from the top left.
+  tears: [F64; 4] = [0.0; 4],
 }
 
 // Returns the form with nothing marked. `ink` is the darkness of its rings and letters, and
@@ -327,8 +329,21 @@ fn Paper.cover(edit self, center: Point, reach: F64, darkness: F64, depth: fn(Po
   }
 }
 
+// Takes off the triangle that runs `size` along each edge from a corner, so that the lid shows.
+pub fn Paper.tear(edit self, corner: Int, size: F64) { @tears[corner] = size }
+
+fn Paper.is_torn_at(self, point: Point) -> Bool {
+  (left, top, right, bottom) = (point.x, point.y, @form.width - point.x, @form.height - point.y)
+  left + top < @tears[0]
+    or right + top < @tears[1]
+    or right + bottom < @tears[2]
+    or left + bottom < @tears[3]
+}
+
 // Returns the share of the light that's reflected at a point, or none if it's off the paper.
 pub fn Paper.light_at(self, point: Point) -> F64? {
+  if @is_torn_at(point) { return none }
+
   (x, y) = (point.x * @dots_per_mm - 0.5, point.y * @dots_per_mm - 0.5)
   left = try x.floor().to_int(0, @columns - 2)
   top = try y.floor().to_int(0, @dots.size / @columns - 2)

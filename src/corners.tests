@@ -21,6 +21,26 @@ test "a rectangle fits both ways up, at any angle" {
 
 test "three corners aren't enough" { expect first_corners(marks(upright)[1..]).is_empty() }
 
+test "three corners say where the fourth would be, both ways up, even on a stretched page" {
+  whole = marks(each(upright, Point { x: -0.6, y: 0.8 })).map(square => Square {
+    ..square,
+    center: Point { ..square.center, y: 0.98 * square.center.y },
+  })
+
+  lost = each(0..4)
+  listed = triples(card.template([]), whole[..lost] + whole[lost + 1..])
+  expect listed.map(triple => triple.lost).sorted() == [lost % 2, lost % 2 + 2]
+  expect listed.all(triple => triple.placement[triple.lost].distance(whole[lost].center) < 0.001)
+}
+
+test "two corners and an orientation mark aren't three corners" {
+  letter = form.letter()
+  seen = letter.orientation_marks + letter.corners()[1..]
+  var found = seen.map(center => Square { center, side: form.mark_size })
+  _ = found.remove(each(1..4))
+  expect triples(letter.template([]), found).is_empty()
+}
+
 test "marks of the wrong size or in the wrong shape don't fit" {
   expect first_corners(marks(upright, each(40.0, 90.0))).is_empty()
 

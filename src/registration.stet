@@ -1,7 +1,7 @@
 // Lines a scan up with its template. Every way that the corners could lie is tried, and the sheet
-// is accepted only if the print rules out all but one.
+// is accepted only if the print rules out all but one. If four corner marks don't fit, three may.
 
-import ./corners { Placement }
+import ./corners { Corner, Placement, Triple }
 import ./geometry { Point }
 import ./image { Bitmap, Plane }
 import ./outline
@@ -12,7 +12,7 @@ import ./rings
 import ./sharpness
 import ./slips
 import ./spotter { Spotter }
-import ./squares
+import ./squares { Square }
 import ./template { Bubble, Template }
 import ./warp { Warp }
 
@@ -40,6 +40,8 @@ pub data Registration {
   edge_width: F64,
   // How much the gray of bare paper varies in the plane.
   noise: F64,
+  // The corner whose mark wasn't used, if there is one.
+  lost_corner: Corner?,
   // The bubbles of each question.
   sites: List<List<Site>>,
 }
@@ -64,13 +66,18 @@ pub fn register(template: Template, image: Bitmap) -> Registration fails Problem
   spec seen = overview_of(template, image)
 
   // Of all the ways that the corners were seen to lie at some cutoff, no other fits.
-  claim if succeeds {
+  claim if succeeds and result.lost_corner is none {
     any cutoff in cutoffs {
       is_only_fit(
         result,
         all_trials(template, image, seen, placements_at(template, image, seen, cutoff)),
       )
     }
+  }
+
+  // Of all the ways that three were seen to lie at any cutoff, none fits another way up.
+  claim if succeeds and result.lost_corner is not none {
+    is_only_way_up(result, triple_trials(template, image, seen))
   }
 
   claim if succeeds { has_own_sites(result, template) }
@@ -87,7 +94,29 @@ pub fn register(template: Template, image: Bitmap) -> Registration fails Problem
     }
   }
 
+  trials = triple_trials(template, image, overview)
+  if best_fit(trials) is some(best) { return accept(template, best) }
+  if trials.any(trial => trial is :lacks_rings) { fail :rings_misplaced }
+  if furthest == :no_corner_marks and not trials.is_empty() { fail :orientation_unknown }
   fail furthest
+}
+
+// Returns the fit that shows the most rings, or fails if another is a different way up. Several fit
+// the same way up if a false square lies near the lost corner.
+fn best_fit(trials: [Trial]) -> Registration? fails Problem {
+  claim if succeeds and result is some(sheet) { is_only_way_up(sheet, trials) }
+
+  fits = trials.filter_map(trial => if trial is :fits(sheet) { some(copy sheet) } else { none })
+  best = try fits.min_by(sheet => sheet.missing_rings())
+  if trials.any(trial => trial is :fits(other) and not other.is_turned_like(best)) {
+    fail :orientation_unknown
+  }
+
+  best
+}
+
+fn Registration.is_turned_like(self, other: Registration) -> Bool {
+  (@degrees - other.degrees).to_radians().cos() > 0.9
 }
 
 // Returns the trial that got furthest, or fails as soon as two fit.
@@ -108,7 +137,7 @@ fn try_each(template: Template, image: Bitmap, overview: Plane, placements: [Pla
       has_fit(trials, sheet) and has_own_sites(sheet, template)
     }
 
-    trial = try_placement(template, image, overview, placement)
+    trial = try_placement(template, image, overview, placement, none)
     if trial is :lacks_marks { continue }
     if furthest is not :fits(_) {
       furthest = trial
@@ -126,7 +155,7 @@ spec fn all_trials(
   overview: Plane,
   placements: [Placement],
 ) -> [Trial] {
-  placements.map(placement => try_placement(template, image, overview, placement))
+  placements.map(placement => try_placement(template, image, overview, placement, none))
 }
 
 spec fn fit_count(trials: [Trial]) -> Int { trials.count(trial => trial is :fits(_)) }
@@ -137,6 +166,12 @@ spec fn has_fit(trials: [Trial], sheet: Registration) -> Bool {
 
 spec fn is_only_fit(sheet: Registration, trials: [Trial]) -> Bool {
   fit_count(trials) == 1 and has_fit(trials, sheet)
+}
+
+spec fn is_only_way_up(sheet: Registration, trials: [Trial]) -> Bool {
+  has_fit(trials, sheet) and every trial in trials {
+    if trial is :fits(other) { other.is_turned_like(sheet) }
+  }
 }
 
 // Each site was looked for where the template puts that very bubble.
@@ -161,8 +196,43 @@ fn placements_at(
   overview: Plane,
   cutoff: F64,
 ) -> List<Placement> {
-  largest_mark = corners.largest_mark(template, image.diagonal())
-  corners.placements(template, squares.find(overview, largest_mark, cutoff))
+  corners.placements(template, squares_at(template, image, overview, cutoff))
+}
+
+fn squares_at(template: Template, image: Bitmap, overview: Plane, cutoff: F64) -> List<Square> {
+  squares.find(overview, corners.largest_mark(template, image.diagonal()), cutoff)
+}
+
+// Tries each three squares that could be corner marks at any cutoff, with the truest shape first.
+fn triple_trials(template: Template, image: Bitmap, overview: Plane) -> List<Trial> {
+  var triples = List<Triple>()
+  for cutoff in cutoffs {
+    for triple in corners.triples(template, squares_at(template, image, overview, cutoff)) {
+      if not triples.any(listed => listed.is_like(triple)) { triples.push(triple) }
+    }
+  }
+
+  triples.sorted_by(triple => triple.error).map(triple => {
+    placement = with_fourth_corner(template, image, overview, triple)
+    try_placement(template, image, overview, placement, triple.lost)
+  })
+}
+
+// Three marks don't show how the page is tilted, so the rings are asked where the fourth was.
+fn with_fourth_corner(
+  template: Template,
+  image: Bitmap,
+  overview: Plane,
+  triple: Triple,
+) -> Placement {
+  Triple { placement, lost, .. } = triple
+  flat = Warp.from_corners(template.corners, placement) else return placement
+  contrast = corner_contrast(template, overview, flat, lost)
+  spotter = Spotter(template, image, flat, corner_marks(template, flat, lost), contrast)
+
+  var completed = placement
+  completed[lost] = spotter.find_corner(template, flat, lost)
+  completed
 }
 
 fn try_placement(
@@ -170,25 +240,27 @@ fn try_placement(
   image: Bitmap,
   overview: Plane,
   placement: Placement,
+  lost: Corner?,
 ) -> Trial {
   // It fits if it shows every orientation mark and 90% of the rings, and nothing else is asked. So
   // a rival counts even if it's too poor to read, and a near tie isn't settled by damage.
   claim (result is :fits(_))
     == (Warp.from_corners(template.corners, placement) is some(flat)
-      and has_dark_marks(template, overview, flat, corner_contrast(template, overview, flat))
-      and fit_rings(template, image, flat, corner_contrast(template, overview, flat)) is some(sheet)
-      and has_square_marks(template, sheet.plane, flat)
+      and has_dark_marks(template, overview, flat, corner_contrast(template, overview, flat, lost))
+      and fit_rings(template, image, flat, lost, corner_contrast(template, overview, flat, lost))
+        is some(sheet)
+      and has_square_marks(template, sheet.plane, flat, lost)
       and sheet.all_sites().count(site => not site.has_ring) * 10 <= sheet.all_sites().size)
-  claim if result is :fits(sheet) { has_own_sites(sheet, template) }
+  claim if result is :fits(sheet) { has_own_sites(sheet, template) and sheet.lost_corner == lost }
 
   warp = Warp.from_corners(template.corners, placement) else return :lacks_marks
-  contrast = corner_contrast(template, overview, warp)
+  contrast = corner_contrast(template, overview, warp, lost)
   if not has_dark_marks(template, overview, warp, contrast) { return :lacks_marks }
 
-  candidate = fit_rings(template, image, warp, contrast) else return :lacks_rings
+  candidate = fit_rings(template, image, warp, lost, contrast) else return :lacks_rings
 
   // A shape is judged in the rings' plane, since the overview may have only a few cells across it.
-  if not has_square_marks(template, candidate.plane, warp) { return :lacks_marks }
+  if not has_square_marks(template, candidate.plane, warp, lost) { return :lacks_marks }
   if candidate.lacks_at_most(10) { :fits(candidate) } else { :lacks_rings }
 }
 
@@ -203,9 +275,11 @@ fn accept(template: Template, take only: Registration) -> Registration fails Pro
   only
 }
 
-// Whether too little is missing for the grid to have slipped, which loses the rings at its edge.
+// Whether the grid is held by four marks, and shows too many rings to have slipped.
 fn Registration.is_nearly_whole(self) -> Bool {
-  @lacks_at_most(2) and @sites.all(question => question.any(site => site.has_ring))
+  @lost_corner is none
+    and @lacks_at_most(2)
+    and @sites.all(question => question.any(site => site.has_ring))
 }
 
 fn Registration.may_have_slipped(self, template: Template) -> Bool {
@@ -237,14 +311,19 @@ fn place_mark(template: Template, warp: Warp, center: Point) -> Oval {
   Oval.place(warp, center, template.mark_size, template.mark_size)
 }
 
+fn corner_marks(template: Template, warp: Warp, lost: Corner?) -> List<Oval> {
+  corners.remaining(template, lost).map(corner => place_mark(template, warp, corner))
+}
+
 // Returns the share of the paper's light that's absorbed where a solid mark should be.
 fn mark_contrast(template: Template, plane: Plane, warp: Warp, center: Point) -> F64 {
   mark = place_mark(template, warp, center)
   absorbed(quantile(mark.grays_around(plane, 0.5), 0.75), mark.paper_around(plane, 1.8))
 }
 
-fn corner_contrast(template: Template, plane: Plane, warp: Warp) -> F64 {
-  template.corners.sum(corner => mark_contrast(template, plane, warp, corner)) / 4.0
+fn corner_contrast(template: Template, plane: Plane, warp: Warp, lost: Corner?) -> F64 {
+  centers = corners.remaining(template, lost)
+  centers.sum(corner => mark_contrast(template, plane, warp, corner)) / F64(centers.size)
 }
 
 fn has_dark_marks(template: Template, plane: Plane, warp: Warp, contrast: F64) -> Bool {
@@ -254,8 +333,8 @@ fn has_dark_marks(template: Template, plane: Plane, warp: Warp, contrast: F64) -
 }
 
 // Whether each orientation mark is a solid square, about as large as the corner marks are printed.
-fn has_square_marks(template: Template, plane: Plane, warp: Warp) -> Bool {
-  corner_sides = template.corners.map(corner => {
+fn has_square_marks(template: Template, plane: Plane, warp: Warp, lost: Corner?) -> Bool {
+  corner_sides = corners.remaining(template, lost).map(corner => {
     (_, width, height) = measure_mark(template, plane, warp, corner)
     (width + height) / 2.0
   })
@@ -281,11 +360,17 @@ fn is_within(length: F64, other: F64, factor: F64) -> Bool {
 }
 
 // Bends the warp to the rings that are found near their places, and then looks for each again.
-fn fit_rings(template: Template, image: Bitmap, flat: Warp, contrast: F64) -> Registration? {
-  claim if result is some(sheet) { has_own_sites(sheet, template) }
+fn fit_rings(
+  template: Template,
+  image: Bitmap,
+  flat: Warp,
+  lost: Corner?,
+  contrast: F64,
+) -> Registration? {
+  claim if result is some(sheet) { has_own_sites(sheet, template) and sheet.lost_corner == lost }
 
-  corner_marks = template.corners.map(corner => place_mark(template, flat, corner))
-  spotter = Spotter(template, image, flat, corner_marks, contrast)
+  marks = corner_marks(template, flat, lost)
+  spotter = Spotter(template, image, flat, marks, contrast)
   bent = try flat.bent_to(spotter.sight(flat, template.centers()), spotter.tolerance())
 
   Spotter { plane, noise, width, height, .. } = take spotter
@@ -294,7 +379,7 @@ fn fit_rings(template: Template, image: Bitmap, flat: Warp, contrast: F64) -> Re
     question => question.bubbles.map(bubble => find_site(plane, grid, contrast, noise, bubble))
   )
 
-  edge_width = sharpness.edge_width(plane, corner_marks)
+  edge_width = sharpness.edge_width(plane, marks)
   Registration {
     plane,
     grid,
@@ -302,6 +387,7 @@ fn fit_rings(template: Template, image: Bitmap, flat: Warp, contrast: F64) -> Re
     degrees: degrees_turned(template, flat),
     edge_width,
     noise,
+    lost_corner: lost,
     sites,
   }
 }

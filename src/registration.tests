@@ -83,10 +83,34 @@ test "a mirror image is refused" {
   expect register_as(card, Paper.print(card), scanner) fails :orientation_unknown
 }
 
-test "a sheet is refused if a corner is torn off" {
+test "a sheet is lined up without one corner mark, and refused without two" {
   var paper = Paper.print(card)
-  paper.white_out(card.corners()[each(0, 2)], 6.0)
+  lost = each(0..4)
+  paper.white_out(card.corners()[lost], 6.0)
+  expect_lined_up(paper, Scanner { degrees: 93.0 })
+  expect register_as(card, paper).lost_corner == lost
+
+  paper.white_out(card.corners()[(lost + each(1, 2)) % 4], 6.0)
   expect register_as(card, paper) fails :no_corner_marks
+}
+
+test "a tilted, stretched and bowed sheet is lined up without one corner mark" {
+  var paper = Paper.print(form.letter())
+  paper.tear(each(0..4), 30.0)
+  bow = Point { x: -0.7, y: 1.0 }
+  expect_lined_up(paper, Scanner {
+    degrees: 176.0,
+    keystone: each(-0.015, 0.015),
+    stretch: 0.01,
+    bow,
+  })
+}
+
+test "a sheet that fits both ways up without one corner mark is refused" {
+  var paper = Paper.print(card)
+  paper.tear(each(0..4), 30.0)
+  paper.block(Point { x: 52.0, y: 98.0 }, 5.0, 5.0, 0.7)
+  expect register_as(card, paper) fails :orientation_unknown
 }
 
 test "a sheet is refused if its grid is off by half a row, a row or a column" {

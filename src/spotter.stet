@@ -1,6 +1,7 @@
 // Looks for a form's rings near where a warp puts them, so that the warp can be bent to fit.
 
-import ./geometry { Point }
+import ./corners { Corner }
+import ./geometry { Point, origin }
 import ./image { Bitmap, Plane }
 import ./oval { Oval }
 import ./rings
@@ -10,6 +11,10 @@ import ./warp { Sighting, Warp }
 
 // How many cells the plane has across a bubble.
 const cells_in_bubble = 16.0
+
+// A lost corner is found from this many rings. It's prime, so that they aren't all one letter.
+const rings_for_corner = 97
+const most_rounds = 8
 
 pub data Spotter {
   plane: Plane,
@@ -56,3 +61,23 @@ pub fn Spotter.sight(self, warp: Warp, centers: [Point]) -> List<Sighting> {
 
 // How far a true sighting may be from its ring, in the template's units.
 pub fn Spotter.tolerance(self) -> F64 { 0.06 * min(@width, @height) }
+
+// Returns where the rings say that a lost corner mark was. `flat` fits the other three, and is far
+// out near that corner if the page is tilted. So each round looks again, where the rings that were
+// found so far lead.
+pub fn Spotter.find_corner(self, template: Template, flat: Warp, lost: Corner) -> Point {
+  centers = template.some_centers(rings_for_corner)
+  marks = corners.remaining(template, lost).map(point => Sighting { point, shift: origin })
+  var warp = copy flat, found = 0
+  for _ in 0..most_rounds {
+    sightings = @sight(warp, centers)
+    if sightings.size <= found { break }
+    found = sightings.size
+
+    // Each mark counts for several rings.
+    pinned = sightings + marks.flat_map(mark => List.filled(10, mark))
+    warp = warp.bent_to(pinned, @tolerance(), :gentle) else break
+  }
+
+  warp.apply(template.corners[lost])
+}

@@ -17,6 +17,13 @@ pub type Warp {
   bend: List<Point>,
 } where perspective.size == 8 and bend.size == term_count
 
+// How many of those terms a bend may use. A gentle one is quadratic, so it can be trusted far from
+// the sightings.
+pub table Bend | terms: Int {
+  gentle       | 6
+  free         | term_count
+}
+
 // What was printed at `point` was seen where the warp puts `point + shift`, if it has no bend.
 pub data Sighting { point: Point, shift: Point }
 
@@ -46,19 +53,19 @@ pub fn Warp.apply(self, point: Point) -> Point {
 
 // Returns this warp with the bend that best explains the sightings. One that's much farther than
 // `tolerance` from what the others say counts for little.
-pub fn Warp.bent_to(self, sightings: [Sighting], tolerance: F64) -> Warp? {
+pub fn Warp.bent_to(self, sightings: [Sighting], tolerance: F64, kind: Bend = :free) -> Warp? {
   var warp = copy self
 
   // The first rounds are lenient, since the fit is still far from most of the sightings.
   for leniency in [16.0, 4.0, 2.0, 1.0, 1.0] {
-    warp.bend = try warp.refit(sightings, tolerance * leniency)
+    warp.bend = try warp.refit(sightings, tolerance * leniency, kind)
   }
 
   warp
 }
 
 // Does one round of weighted least squares.
-fn Warp.refit(self, sightings: [Sighting], tolerance: F64) -> List<Point>? {
+fn Warp.refit(self, sightings: [Sighting], tolerance: F64, kind: Bend) -> List<Point>? {
   claim if result is some(bend) { bend.size == term_count }
 
   var products = [[0.0; term_count]; term_count], totals = [origin; term_count]
@@ -66,9 +73,9 @@ fn Warp.refit(self, sightings: [Sighting], tolerance: F64) -> List<Point>? {
     miss = @shift_at(sighting.point).distance(sighting.shift) / tolerance
     weight = 1.0 / (1.0 + miss * miss)
     terms = @terms(sighting.point)
-    for row in 0..term_count {
+    for row in 0..kind.terms {
       totals[row] = totals[row].plus(sighting.shift.scaled(weight * terms[row]))
-      for column in 0..term_count { products[row][column] += weight * terms[row] * terms[column] }
+      for column in 0..kind.terms { products[row][column] += weight * terms[row] * terms[column] }
     }
   }
 
