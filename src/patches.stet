@@ -19,7 +19,10 @@ const wedge = Shape { rows: [1.75, 1.55, 1.35, 1.15, 1.0, 0.85].map(radius => ar
 const tape = Shape { rows: [1.5, 4.0, 3.4, 2.8, 2.2, 1.2, 1.0, 0.85].map(chord) }
 
 // A light patch that barely covers the ring. The ring would show through an erasure.
-const spot = Shape { rows: [1.0, 0.7, 0.85, 1.1].map(radius => arc(radius, 180.0)), darkest: 0.2 }
+const spot = Shape {
+  rows: [1.0, 0.7, 0.85, 1.1, 0.5, 0.3].map(radius => arc(radius, 180.0)),
+  darkest: 0.2,
+}
 
 const shapes: List<Shape> = turned(wedge, 24) + turned(tape, 96) + turned(spot, 8)
 
@@ -65,8 +68,9 @@ fn is_covered(shape: Shape, grain: F64, darkness_at: fn(Point) -> F64) -> Bool {
     mean = total / F64(row.size)
     (lightest, darkest) = (min(lightest, mean), max(darkest, mean))
 
-    // A ring can show a little through a black label.
-    if darkest - lightest > 0.025 + 0.05 * lightest * lightest + grain { return false }
+    // A ring can show a little through a black label. Noise mustn't excuse a whole pale ring.
+    slack = 0.025 + 0.05 * lightest * lightest + min(grain, 0.1 * lightest)
+    if darkest - lightest > slack { return false }
   }
 
   lightest >= max(0.05, 2.0 * grain) and lightest <= shape.darkest

@@ -228,7 +228,8 @@ fn with_fourth_corner(
   Triple { placement, lost, .. } = triple
   flat = Warp.from_corners(template.corners, placement) else return placement
   contrast = corner_contrast(template, overview, flat, lost)
-  spotter = Spotter(template, image, flat, corner_marks(template, flat, lost), contrast)
+  var spotter = Spotter(template, image, flat, corner_marks(template, flat, lost), contrast)
+  spotter.scale = spotter.visible_scale(template, flat)
 
   var completed = placement
   completed[lost] = spotter.find_corner(template, flat, lost)
@@ -359,7 +360,6 @@ fn is_within(length: F64, other: F64, factor: F64) -> Bool {
   max(length, other) <= factor * min(length, other)
 }
 
-// Bends the warp to the rings that are found near their places, and then looks for each again.
 fn fit_rings(
   template: Template,
   image: Bitmap,
@@ -369,23 +369,32 @@ fn fit_rings(
 ) -> Registration? {
   claim if result is some(sheet) { has_own_sites(sheet, template) and sheet.lost_corner == lost }
 
-  marks = corner_marks(template, flat, lost)
-  spotter = Spotter(template, image, flat, marks, contrast)
-  bent = try flat.bent_to(spotter.sight(flat, template.centers()), spotter.tolerance())
+  spotter = Spotter(template, image, flat, corner_marks(template, flat, lost), contrast)
+  sheet = try bend_to_rings(template, spotter, flat, lost)
+  if sheet.is_nearly_whole() { return sheet }
 
-  Spotter { plane, noise, width, height, .. } = take spotter
-  grid = Grid { warp: bent, ring_width: width, ring_height: height }
+  scale = spotter.visible_scale(template, flat)
+  if scale == spotter.scale { return sheet }
+  bend_to_rings(template, Spotter { ..spotter, scale }, flat, lost)
+}
+
+// Bends the warp to the rings that are found near their places, and then looks for each again.
+fn bend_to_rings(template: Template, spotter: Spotter, flat: Warp, lost: Corner?) -> Registration? {
+  claim if result is some(sheet) { has_own_sites(sheet, template) and sheet.lost_corner == lost }
+
+  Spotter { plane, contrast, noise, .. } = spotter
+  bent = try flat.bent_to(spotter.sight(flat, template.centers()), spotter.tolerance())
+  grid = Grid { warp: bent, ring_width: spotter.width(), ring_height: spotter.height() }
   sites = template.questions.map(
     question => question.bubbles.map(bubble => find_site(plane, grid, contrast, noise, bubble))
   )
 
-  edge_width = sharpness.edge_width(plane, marks)
   Registration {
     plane,
     grid,
     contrast,
     degrees: degrees_turned(template, flat),
-    edge_width,
+    edge_width: sharpness.edge_width(plane, corner_marks(template, flat, lost)),
     noise,
     lost_corner: lost,
     sites,

@@ -51,18 +51,14 @@ fn quarters_of(circle: [Step]) -> [List<Step>; 4] {
   ]
 }
 
+const scales = [1.0, 0.96, 1.04, 0.92, 1.08, 0.88, 1.12]
+
 // Returns the factor by which the printed rings are larger than these. A template that was made
 // with a ruler is a little off, and a circle of the wrong size would settle against one side of its
-// ring. A ring that doesn't show at any size has no say.
-pub fn best_scale(plane: Plane, expected: [Oval], contrast: F64, noise: F64) -> F64 {
-  scales = [1.0, 0.96, 1.04, 0.92, 1.08, 0.88, 1.12]
-  showing = expected.filter(ring => scales.any(scale => {
-    resized = ring.scaled(scale)
-    shows(plane, resized.moved(best_offset(plane, resized, :wide)), contrast, noise)
-  }))
-
+// ring.
+pub fn best_scale(plane: Plane, expected: [Oval]) -> F64 {
   totals = scales.map(scale => {
-    scores = showing.map(ring => {
+    scores = expected.map(ring => {
       scores_around(plane, ring.scaled(scale), :wide).max() else never
     })
 
@@ -71,6 +67,14 @@ pub fn best_scale(plane: Plane, expected: [Oval], contrast: F64, noise: F64) -> 
   })
 
   scales[totals.find_max_by(total => total) else never]
+}
+
+// Whether a ring of about this size shows near this place.
+pub fn shows_near(plane: Plane, expected: Oval, contrast: F64, noise: F64) -> Bool {
+  scales.any(scale => {
+    ring = expected.scaled(scale)
+    shows(plane, ring.moved(best_offset(plane, ring, :wide)), contrast, noise)
+  })
 }
 
 // Returns how much darker a circle is than the paper just outside it, for each place that it could

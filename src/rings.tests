@@ -50,7 +50,7 @@ test "small fills in most of the bubbles don't make the rings seem smaller" {
   var paper = Paper.print(form.card(), ink: 0.3)
   for question in 0..6 { paper.dot(question, 0, 4.2, 0.8) }
   plane = Scanner { border: 0.0 }.scan(paper).image().check().shrink(1.0)
-  expect best_scale(plane, List.filled_by(10, question => ring_of(question, 0)), 0.87, noise) == 1.0
+  expect best_scale(plane, List.filled_by(10, question => ring_of(question, 0))) == 1.0
 }
 
 test "rings that are hidden don't change the size of the others" {
@@ -58,5 +58,8 @@ test "rings that are hidden don't change the size of the others" {
   right = each(27.0, 31.0)
   paper.label(Point { x: 15.0, y: 20.0 }, Point { x: right, y: 48.0 }, each(0.0, 0.5, 0.95))
   plane = Scanner { border: 0.0 }.scan(paper).image().check().shrink(1.0)
-  expect best_scale(plane, List.filled_by(10, question => ring_of(question, 0)), 0.87, noise) == 1.0
+  showing = List
+    .filled_by(10, question => ring_of(question, 0))
+    .filter(ring => shows_near(plane, ring, 0.87, noise))
+  expect showing.size == 6 and best_scale(plane, showing) == 1.0
 }

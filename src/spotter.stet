@@ -22,9 +22,9 @@ pub data Spotter {
   contrast: F64,
   // How much the gray of bare paper varies in the plane.
   noise: F64,
-  // The size of the printed rings, in the template's units.
-  width: F64,
-  height: F64,
+  // The size of a ring in the template, and how many times as large it's printed.
+  size: Point,
+  scale: F64,
 }
 
 pub fn Spotter.new(
@@ -38,11 +38,30 @@ pub fn Spotter.new(
 
   plane = image.shrink(place_bubble(template, flat, template.corners[0]).width() / cells_in_bubble)
   noise = sharpness.noise(plane, corner_marks)
-  some_bubbles = template.some_centers(16).map(center => place_bubble(template, flat, center))
-  scale = rings.best_scale(plane, some_bubbles, contrast, noise)
-  (width, height) = (template.bubble_width * scale, template.bubble_height * scale)
-  Spotter { plane, contrast, noise, width, height }
+  scale = rings.best_scale(plane, some_bubbles(template, flat))
+  Spotter {
+    plane,
+    contrast,
+    noise,
+    scale,
+    size: Point { x: template.bubble_width, y: template.bubble_height },
+  }
 }
+
+// Returns the scale of just the rings that show. On a damaged sheet, the hidden ones can outvote
+// them.
+pub fn Spotter.visible_scale(self, template: Template, flat: Warp) -> F64 {
+  showing =
+    some_bubbles(template, flat).filter(ring => rings.shows_near(@plane, ring, @contrast, @noise))
+  rings.best_scale(@plane, showing)
+}
+
+fn some_bubbles(template: Template, warp: Warp) -> List<Oval> {
+  template.some_centers(16).map(center => place_bubble(template, warp, center))
+}
+
+pub fn Spotter.width(self) -> F64 { @size.x * @scale }
+pub fn Spotter.height(self) -> F64 { @size.y * @scale }
 
 fn place_bubble(template: Template, warp: Warp, center: Point) -> Oval {
   Oval.place(warp, center, template.bubble_width, template.bubble_height)
@@ -51,16 +70,16 @@ fn place_bubble(template: Template, warp: Warp, center: Point) -> Oval {
 // Returns a sighting of each of these rings that's found.
 pub fn Spotter.sight(self, warp: Warp, centers: [Point]) -> List<Sighting> {
   centers.filter_map(center => {
-    expected = Oval.place(warp, center, @width, @height)
+    expected = Oval.place(warp, center, @width(), @height())
     offset = rings.best_offset(@plane, expected, :wide)
     if not rings.is_present(@plane, expected.moved(offset), @contrast, @noise) { return none }
-    shift = Point { x: offset.x * @width / 2.0, y: offset.y * @height / 2.0 }
+    shift = Point { x: offset.x * @width() / 2.0, y: offset.y * @height() / 2.0 }
     some(Sighting { point: center, shift: warp.shift_at(center).plus(shift) })
   })
 }
 
 // How far a true sighting may be from its ring, in the template's units.
-pub fn Spotter.tolerance(self) -> F64 { 0.06 * min(@width, @height) }
+pub fn Spotter.tolerance(self) -> F64 { 0.06 * min(@width(), @height()) }
 
 // Returns where the rings say that a lost corner mark was. `flat` fits the other three, and is far
 // out near that corner if the page is tilted. So each round looks again, where the rings that were
