@@ -777,8 +777,9 @@ test "a sheet is read with a staple through a corner mark" {
 test "a sheet is read with a false square near its torn corner" {
   var paper = office_sheet()
   paper.tear(1, 30.0)
-  paper.square(at_mm(198.0, 18.0))
-  expect Results.read(paper, either_way_up()).answers == filled_answers
+  paper.square(each(at_mm(198.0, 18.0), at_mm(197.0, 19.0)))
+  results = Results.read(paper, either_way_up())
+  expect results.answers == filled_answers and damage_of(results) == (2, 0)
 }
 
 test "a torn sheet is read in a faint, shortened and tilted scan, with its erasures" {

@@ -12,9 +12,8 @@ pub type Placement = [Point; 4]
 // One of the template's corners.
 pub type Corner = Int where 0 <= it < 4
 
-// Three squares, and where the `lost` one would be if the page weren't tilted. `error` is how far
-// they are from their true shape.
-pub data Triple { placement: Placement, lost: Corner, error: F64 }
+// Three squares, and where the `lost` one would be if the page weren't tilted.
+pub data Triple { placement: Placement, lost: Corner }
 
 // How far the page may be from its true shape, as a share of its diagonal. Three squares fit by
 // chance more easily than four, as when an orientation mark stands in for the corner beside it.
@@ -108,15 +107,14 @@ fn complete_triple(
 
   var placement = arrays.map(printed, corner => after.center.plus(corner.times(to_image)))
   miss = (try nearest(candidates, side, placement[opposite])).minus(placement[opposite])
-  error = miss.length() / diagonal.length()
-  if error > triple_tolerance { return none }
+  if miss.length() > triple_tolerance * diagonal.length() { return none }
 
   // A page that's stretched or sheared moves the corners in proportion to how far they are from
   // the diagonal.
   leverage = printed[last].cross(printed[lost]) / printed[last].cross(printed[opposite])
   placement[opposite] = placement[opposite].plus(miss)
   placement[lost] = placement[lost].plus(miss.scaled(leverage))
-  if geometry.is_clockwise(placement) { Triple { placement, lost, error } } else { none }
+  if geometry.is_clockwise(placement) { Triple { placement, lost } } else { none }
 }
 
 // Whether they're the same three squares, seen at two cutoffs.

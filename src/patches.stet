@@ -8,6 +8,12 @@ import ./geometry { Point }
 import ./image { Plane }
 import ./oval { Oval, absorbed }
 
+// A lighter patch can't pass for a ring's line, even with noise.
+const lightest_patch = 0.025
+
+// Anything darker counts as one gray, since a black label may lie on another, or let a ring show.
+const near_black = 0.75
+
 // A part of a patch. The points of each row are at one distance from the bubble's center, and the
 // first row rules out most bubbles. If the shape is darker than `darkest`, it may be a fill.
 data Shape { rows: List<List<Point>>, darkest: F64 = F64.infinity() }
@@ -60,18 +66,17 @@ fn is_covered(shape: Shape, grain: F64, darkness_at: fn(Point) -> F64) -> Bool {
   for row in shape.rows {
     var total = 0.0
     for point in row {
-      darkness = darkness_at(point)
-      if darkness < max(0.03, darkest / 2.0 - grain) { return false }
+      darkness = min(darkness_at(point), near_black)
+      if darkness < max(lightest_patch / 2.0, darkest / 2.0 - grain) { return false }
       total += darkness
     }
 
     mean = total / F64(row.size)
     (lightest, darkest) = (min(lightest, mean), max(darkest, mean))
 
-    // A ring can show a little through a black label. Noise mustn't excuse a whole pale ring.
-    slack = 0.025 + 0.05 * lightest * lightest + min(grain, 0.1 * lightest)
-    if darkest - lightest > slack { return false }
+    // Noise mustn't excuse a whole pale ring.
+    if darkest - lightest > 0.025 + min(grain, 0.1 * lightest) { return false }
   }
 
-  lightest >= max(0.05, 2.0 * grain) and lightest <= shape.darkest
+  lightest >= max(lightest_patch, grain) and lightest <= shape.darkest
 }

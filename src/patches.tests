@@ -30,6 +30,18 @@ test "the corner of a patch that covers half of a bubble is found, light or dark
   expect is_hidden(paper)
 }
 
+test "a patch is found if it's barely darker than the paper, or lies on a darker one" {
+  var paper = sheet()
+  if each(false, true) {
+    paper.patch(center.plus(Point { x: 4.0, y: 0.0 }), 10.0, 10.0, 0.0, 0.044)
+  } else {
+    paper.patch(center.plus(Point { x: 4.0, y: 0.0 }), 10.0, 10.0, 0.0, 0.95)
+    paper.patch(center.plus(Point { x: 8.0, y: 0.0 }), 10.0, 20.0, 0.0, 0.8)
+  }
+
+  expect is_hidden(paper)
+}
+
 test "the end of a tape is found" {
   var paper = sheet()
   degrees = each(4.0, 90.0)

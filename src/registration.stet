@@ -90,24 +90,54 @@ pub fn register(template: Template, image: Bitmap) -> Registration fails Problem
     match try_each(template, image, overview, placements) {
       :lacks_marks => if furthest == :no_corner_marks { furthest = :orientation_unknown }
       :lacks_rings => furthest = :rings_misplaced
-      :fits(only) => return accept(template, only)
+      :fits(only) => return accept(template, without_false_corner(template, image, overview, only))
     }
   }
 
   trials = triple_trials(template, image, overview)
-  if best_fit(trials) is some(best) { return accept(template, best) }
+  if best_fit(template, trials) is some(best) { return accept(template, best) }
   if trials.any(trial => trial is :lacks_rings) { fail :rings_misplaced }
   if furthest == :no_corner_marks and not trials.is_empty() { fail :orientation_unknown }
   fail furthest
 }
 
+// A fold can show another square near a lost corner mark. The page then has to be bent far to fit
+// its rings, which puts some of them out of true, and makes the marks seem blurred.
+fn without_false_corner(
+  template: Template,
+  image: Bitmap,
+  overview: Plane,
+  take sheet: Registration,
+) -> Registration fails Problem {
+  claim if succeeds {
+    identical(result, sheet) or is_only_way_up(result, triple_trials(template, image, overview))
+  }
+
+  if not (sheet.bends_one_corner(template) or sheet.is_too_coarse()) { return sheet }
+
+  rival = best_fit(template, triple_trials(template, image, overview)) else return sheet
+  is_truer = rival.strain(template) < sheet.strain(template) / 2.0 - 0.05 * template.bubble_width
+  if is_truer and rival.missing_rings() <= sheet.missing_rings() { rival } else { sheet }
+}
+
+// Whether the rings put one corner well away from its mark, and agree with the other three.
+fn Registration.bends_one_corner(self, template: Template) -> Bool {
+  shifts = template.corners.map(corner => @grid.warp.shift_at(corner).length())
+  quantile(shifts, 1.0) > max(template.bubble_width / 2.0, 2.0 * quantile(shifts, 0.5))
+}
+
+// Returns the farthest that a ring is from where the corners put it, in the template's units.
+fn Registration.strain(self, template: Template) -> F64 {
+  template.centers().map(center => @grid.warp.shift_at(center).length()).max() else 0.0
+}
+
 // Returns the fit that shows the most rings, or fails if another is a different way up. Several fit
 // the same way up if a false square lies near the lost corner.
-fn best_fit(trials: [Trial]) -> Registration? fails Problem {
+fn best_fit(template: Template, trials: [Trial]) -> Registration? fails Problem {
   claim if succeeds and result is some(sheet) { is_only_way_up(sheet, trials) }
 
   fits = trials.filter_map(trial => if trial is :fits(sheet) { some(copy sheet) } else { none })
-  best = try fits.min_by(sheet => sheet.missing_rings())
+  best = try fits.min_by(sheet => (sheet.missing_rings(), sheet.strain(template)))
   if trials.any(trial => trial is :fits(other) and not other.is_turned_like(best)) {
     fail :orientation_unknown
   }
@@ -203,7 +233,7 @@ fn squares_at(template: Template, image: Bitmap, overview: Plane, cutoff: F64) -
   squares.find(overview, corners.largest_mark(template, image.diagonal()), cutoff)
 }
 
-// Tries each three squares that could be corner marks at any cutoff, with the truest shape first.
+// Tries each three squares that could be corner marks at any cutoff.
 fn triple_trials(template: Template, image: Bitmap, overview: Plane) -> List<Trial> {
   var triples = List<Triple>()
   for cutoff in cutoffs {
@@ -212,7 +242,7 @@ fn triple_trials(template: Template, image: Bitmap, overview: Plane) -> List<Tri
     }
   }
 
-  triples.sorted_by(triple => triple.error).map(triple => {
+  triples.map(triple => {
     placement = with_fourth_corner(template, image, overview, triple)
     try_placement(template, image, overview, placement, triple.lost)
   })
@@ -225,7 +255,7 @@ fn with_fourth_corner(
   overview: Plane,
   triple: Triple,
 ) -> Placement {
-  Triple { placement, lost, .. } = triple
+  Triple { placement, lost } = triple
   flat = Warp.from_corners(template.corners, placement) else return placement
   contrast = corner_contrast(template, overview, flat, lost)
   var spotter = Spotter(template, image, flat, corner_marks(template, flat, lost), contrast)

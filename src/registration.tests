@@ -106,6 +106,15 @@ test "a tilted, stretched and bowed sheet is lined up without one corner mark" {
   })
 }
 
+test "a false corner mark doesn't make a sharp scan seem blurred" {
+  var paper = Paper.print(form.grid(80.0, 131.0, 1, 13).with_choices(2), 7.0)
+  paper.white_out(paper.form.corners()[2], 5.0)
+  paper.square(
+    paper.form.corners()[2].minus(Point { x: 1.0, y: 1.0 }.scaled(each(2.0, 3.0, 4.0, 5.0)))
+  )
+  expect register_as(paper.form, paper, Scanner { blur: 1 }) succeeds
+}
+
 test "a sheet that fits both ways up without one corner mark is refused" {
   var paper = Paper.print(card)
   paper.tear(each(0..4), 30.0)

@@ -65,9 +65,9 @@ fn shortest(steps: [Point]) -> List<Point> {
   })
 }
 
-// Returns the cells, half a ring wide, that are within a quarter of a ring of some bubble's center.
+// Returns the cells, half a ring wide, that are within a fifth of a ring of some bubble's center.
 fn cells_near(template: Template, centers: [Point]) -> Set<Cell> {
-  (x, y) = (template.bubble_width / 4.0, template.bubble_height / 4.0)
+  (x, y) = (template.bubble_width / 5.0, template.bubble_height / 5.0)
   offsets = [Point { x, y }, Point { x: -x, y }, Point { x, y: -y }, Point { x: -x, y: -y }]
   Set.of(
     centers.flat_map(center => offsets.map(offset => cell_of(template, center.plus(offset), 2.0)))

@@ -45,6 +45,13 @@ test "a slip is found in one column of questions" {
   expect may_have_slipped(letter, printed)
 }
 
+test "a lost ring isn't the start of a line if the one before it is right on a cell's center" {
+  ovals = Form { ..form.grid(170.0, 159.0, 3, 17), bubble_width: 5.2, bubble_height: 3.6 }
+  centers = centers_of(ovals)
+  lost = ovals.center(34, each(0..5))
+  expect not may_have_slipped(ovals, centers.filter(ring => ring != lost))
+}
+
 test "a slip is found in staggered rows, in any order, and by a whole group of rows" {
   var layout = form.grid(80.0, 300.0, 1, 24)
   is_staggered = each(false, true)
