@@ -723,6 +723,13 @@ test "a black label doesn't darken the sheet's black" {
   expect (Results.read(paper, askew).summary.mark_darkness - whole).abs() <= 10
 }
 
+test "a corner mark that's taped over doesn't lighten the sheet's black" {
+  var paper = mixed_sheet(card, 0.6)
+  whole = Results.read(paper, askew).summary.mark_darkness
+  paper.patch(card.corners()[1], 6.0, 6.0, 0.0, each(0.15, 0.5))
+  expect (Results.read(paper, askew).summary.mark_darkness - whole).abs() <= 10
+}
+
 test "the erasures beside hidden marks don't become the writer's usual mark" {
   var paper = printed(form.grid(80.0, 180.0, 1, 20))
   for question in 0..3 { paper.fill(question, 0, 0.65) }

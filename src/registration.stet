@@ -353,8 +353,13 @@ fn mark_contrast(template: Template, plane: Plane, warp: Warp, center: Point) ->
 }
 
 fn corner_contrast(template: Template, plane: Plane, warp: Warp, lost: Corner?) -> F64 {
-  centers = corners.remaining(template, lost)
-  centers.sum(corner => mark_contrast(template, plane, warp, corner)) / F64(centers.size)
+  contrasts =
+    corners.remaining(template, lost).map(corner => mark_contrast(template, plane, warp, corner))
+
+  // One that's much paler than the rest is worn or taped over, or shows through a fold.
+  second_palest = quantile(contrasts, 0.5)
+  sound = contrasts.filter(contrast => contrast >= 0.8 * second_palest)
+  sound.sum() / F64(sound.size)
 }
 
 fn has_dark_marks(template: Template, plane: Plane, warp: Warp, contrast: F64) -> Bool {
