@@ -833,3 +833,27 @@ test "a torn sheet whose grid is a row too low is refused" {
   paper.tear(3, 30.0)
   expect_refused(paper, either_way_up(), :rings_misplaced)
 }
+
+test "a corner and a question may be outside the image" {
+  var paper = office_sheet()
+  scanner = Scanner { degrees: 40.0, border: 0.0 }
+  scan = scanner.scan(paper)
+
+  // The form's bottom right corner is lowest, and the cut runs through the last few questions.
+  height = scan.height - (83.0 * paper.dots_per_mm).to_int_clamped()
+  var out = Output {
+    answers: List.filled(100, stale_answer),
+    review: List.filled(100, stale_review),
+  }
+
+  summary = out.read(paper.form, Image { ..scan.image(), height })
+  results = Results { answers: out.answers, review: out.review[..summary.review_count], summary }
+  expect_damage(results, span(97, 100), [95, 96])
+  expect summary.lost_corner == 3
+
+  regions = results.review.map(item => item.region)
+  expect regions.all(
+    box => 0 <= box.left < box.right <= scan.width and box.top <= box.bottom <= height
+  )
+  expect regions[0].top < regions[0].bottom and regions.last()?.top == height
+}
