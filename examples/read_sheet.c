@@ -1,4 +1,4 @@
-// Reads scans of a 100-question form, and prints each sheet's answers and its review list.
+// Reads scans of a 100-question form, and prints each sheet's answers, damage and review list.
 //
 //   read_sheet SCAN.pgm...
 //
@@ -30,6 +30,17 @@ static void print_answers(const bubbles_Answer *answers) {
     }
     if (question % ROWS == ROWS - 1) putchar('\n');
   }
+}
+
+// Tells a clerk to fetch the paper.
+static void print_damage(const bubbles_Summary *summary) {
+  int64_t corner = summary->lost_corner, rings = summary->missing_rings;
+  if (corner == 0 && rings == 0) return;
+
+  fputs("  damaged: ", stdout);
+  if (corner != 0) printf("corner %" PRId64 " lost%s", corner, rings != 0 ? ", " : "");
+  if (rings != 0) printf("%" PRId64 " %s missing", rings, rings == 1 ? "ring" : "rings");
+  putchar('\n');
 }
 
 static void print_review(const bubbles_Review *item) {
@@ -77,6 +88,7 @@ static bool read_file(const bubbles_Template *form, const char *path) {
 
   printf("%s: turned %.0f degrees\n", path, result.ok.degrees);
   print_answers(answers);
+  print_damage(&result.ok);
   for (int64_t at = 0; at < result.ok.review_count; at++) print_review(&review[at]);
   return true;
 }

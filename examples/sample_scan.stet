@@ -1,5 +1,5 @@
 // Writes a made-up scan of a filled form, as a PGM file, for those who have no scanner at hand.
-// The sheet is crooked, faint and upside down.
+// The sheet is crooked, faint and upside down. It can be torn, and have a label on it.
 
 import io
 import /simulator/form
@@ -21,7 +21,8 @@ fn filled_sheet(dots_per_mm: F64) -> Paper {
 }
 
 fn main() -> u8 {
-  [path, dpi_text] = Env.args() else return usage()
+  args = Env.args()
+  [path, dpi_text, ..] = args else return usage()
   dpi = dpi_text.to_int() else return usage()
   if not 10 <= dpi <= 1200 { return usage() }
 
@@ -34,12 +35,23 @@ fn main() -> u8 {
     shading: 0.15,
   }
 
-  scan = scanner.scan(filled_sheet(F64(dpi) / 25.4))
+  var paper = filled_sheet(F64(dpi) / 25.4)
+  for damage in args[2..] {
+    if damage == "torn" {
+      paper.tear(2, 30.0)
+    } else if damage == "labeled" {
+      paper.label(Point { x: 66.0, y: 122.5 }, Point { x: 105.0, y: 136.5 }, 0.0)
+    } else {
+      return usage()
+    }
+  }
+
+  scan = scanner.scan(paper)
   io.save("{path}", concat(["P5 {scan.width} {scan.height} 255\n", scan.pixels]))
   0
 }
 
 fn usage() -> u8 {
-  Log.line("usage: sample_scan FILE.pgm DPI, where DPI is from 10 to 1200")
+  Log.line("usage: sample_scan FILE.pgm DPI [torn] [labeled], where DPI is from 10 to 1200")
   2
 }

@@ -26,6 +26,7 @@ static void expect_sample_answers(bubbles_Image image) {
   Output out;
   bubbles_SummaryOrProblem result = read_into(&out, form, image);
   assert(result.kind == bubbles_SummaryOrProblem_ok && result.ok.review_count == 2);
+  assert(result.ok.lost_corner == 0 && result.ok.missing_rings == 0);
   assert(out.review[0].question == 4 && out.review[1].question == 5);
   for (int question = 6; question < QUESTIONS; question++) {
     assert(out.answers[question].status == bubbles_answered);

@@ -31,6 +31,17 @@ done
 
 ./from_c scan.pgm
 
+# A damaged sheet has a line that says what it lacks.
+for damage in torn labeled "torn labeled"; do
+  ./sample_scan damaged.pgm 200 $damage
+  ./read_sheet damaged.pgm | grep 'damaged:'
+done > printed
+diff - printed <<'END'
+  damaged: corner 3 lost
+  damaged: 10 rings missing
+  damaged: corner 3 lost, 10 rings missing
+END
+
 # A bad sheet is reported, and doesn't stop the batch.
 ./sample_scan coarse.pgm 60
 head -c 1000 scan.pgm > short.pgm
