@@ -11,7 +11,7 @@ import ./ranks { quantile }
 import ./rings
 import ./sharpness
 import ./slips
-import ./spotter { Spotter }
+import ./spotter { Spotter, some_bubbles }
 import ./squares { Square }
 import ./template { Bubble, Template }
 import ./warp { Warp }
@@ -60,7 +60,7 @@ const least_pixels_in_bubble = 12.0
 const least_edges_in_bubble = 5.5
 
 // What comes of supposing that the corners lie one way.
-type Trial = lacks_marks | lacks_rings | fits(Registration)
+type Trial = lacks_corners | lacks_marks | lacks_rings | fits(Registration)
 
 pub fn register(template: Template, image: Bitmap) -> Registration fails Problem {
   spec seen = overview_of(template, image)
@@ -75,9 +75,11 @@ pub fn register(template: Template, image: Bitmap) -> Registration fails Problem
     }
   }
 
-  // Of all the ways that three were seen to lie at any cutoff, none fits another way up.
+  // Of all the ways that three were first seen to lie at some cutoff, none fits another way up.
   claim if succeeds and result.lost_corner is not none {
-    is_only_way_up(result, triple_trials(template, image, seen))
+    any triples in triples_by_cutoff(template, image, seen) {
+      is_only_way_up(result, triple_trials(template, image, seen, triples))
+    }
   }
 
   claim if succeeds { has_own_sites(result, template) }
@@ -88,17 +90,41 @@ pub fn register(template: Template, image: Bitmap) -> Registration fails Problem
     placements = placements_at(template, image, overview, cutoff)
     if placements.is_empty() { continue }
     match try_each(template, image, overview, placements) {
+      :lacks_corners => {}
       :lacks_marks => if furthest == :no_corner_marks { furthest = :orientation_unknown }
       :lacks_rings => furthest = :rings_misplaced
       :fits(only) => return accept(template, without_false_corner(template, image, overview, only))
     }
   }
 
-  trials = triple_trials(template, image, overview)
-  if best_fit(template, trials) is some(best) { return accept(template, best) }
-  if trials.any(trial => trial is :lacks_rings) { fail :rings_misplaced }
-  if furthest == :no_corner_marks and not trials.is_empty() { fail :orientation_unknown }
-  fail furthest
+  match try_triples(template, image, overview) {
+    :fits(best) => accept(template, best)
+    :lacks_rings => fail :rings_misplaced
+    :lacks_marks if furthest == :no_corner_marks => fail :orientation_unknown
+    else => fail furthest
+  }
+}
+
+// Returns the best fit of three marks at the first cutoff that has one, or else the trial that got
+// furthest.
+fn try_triples(template: Template, image: Bitmap, overview: Plane) -> Trial fails Problem {
+  claim if succeeds and result is :fits(sheet) {
+    sheet.lost_corner is not none
+      and has_own_sites(sheet, template)
+      and any triples in triples_by_cutoff(template, image, overview) {
+        is_only_way_up(sheet, triple_trials(template, image, overview, triples))
+      }
+  }
+
+  var lacks_rings = false, lacks_marks = false
+  for triples in triples_by_cutoff(template, image, overview) {
+    trials = triple_trials(template, image, overview, triples)
+    if best_fit(template, trials) is some(best) { return :fits(best) }
+    if trials.any(trial => trial is :lacks_rings) { lacks_rings = true }
+    if trials.any(trial => trial is :lacks_marks) { lacks_marks = true }
+  }
+
+  if lacks_rings { :lacks_rings } else if lacks_marks { :lacks_marks } else { :lacks_corners }
 }
 
 // A fold can show another square near a lost corner mark. The page then has to be bent far to fit
@@ -110,14 +136,20 @@ fn without_false_corner(
   take sheet: Registration,
 ) -> Registration fails Problem {
   claim if succeeds {
-    identical(result, sheet) or is_only_way_up(result, triple_trials(template, image, overview))
+    identical(result, sheet)
+      or (try_triples(template, image, overview) is :fits(best) and identical(result, best))
   }
 
-  if not (sheet.bends_one_corner(template) or sheet.is_too_coarse()) { return sheet }
+  most_strain = sheet.strain(template) / 2.0 - 0.05 * template.bubble_width
+  is_suspect = most_strain > 0.0 and (sheet.bends_one_corner(template) or sheet.is_too_coarse())
+  if not is_suspect { return sheet }
 
-  rival = best_fit(template, triple_trials(template, image, overview)) else return sheet
-  is_truer = rival.strain(template) < sheet.strain(template) / 2.0 - 0.05 * template.bubble_width
-  if is_truer and rival.missing_rings() <= sheet.missing_rings() { rival } else { sheet }
+  :fits(rival) = try_triples(template, image, overview) else return sheet
+  if rival.strain(template) < most_strain and rival.missing_rings() <= sheet.missing_rings() {
+    rival
+  } else {
+    sheet
+  }
 }
 
 // Whether the rings put one corner well away from its mark, and agree with the other three.
@@ -233,37 +265,46 @@ fn squares_at(template: Template, image: Bitmap, overview: Plane, cutoff: F64) -
   squares.find(overview, corners.largest_mark(template, image.diagonal()), cutoff)
 }
 
-// Tries each three squares that could be corner marks at any cutoff.
-fn triple_trials(template: Template, image: Bitmap, overview: Plane) -> List<Trial> {
-  var triples = List<Triple>()
+// Returns the threes of squares that could be corner marks, by the first cutoff that shows them.
+fn triples_by_cutoff(template: Template, image: Bitmap, overview: Plane) -> List<List<Triple>> {
+  var groups = List<List<Triple>>()
   for cutoff in cutoffs {
-    for triple in corners.triples(template, squares_at(template, image, overview, cutoff)) {
-      if not triples.any(listed => listed.is_like(triple)) { triples.push(triple) }
-    }
+    triples = corners.triples(template, squares_at(template, image, overview, cutoff))
+    fresh =
+      triples.filter(triple => groups.all(group => not group.any(seen => seen.is_like(triple))))
+    groups.push(fresh)
   }
 
-  triples.map(triple => {
-    placement = with_fourth_corner(template, image, overview, triple)
-    try_placement(template, image, overview, placement, triple.lost)
-  })
+  groups
 }
 
-// Three marks don't show how the page is tilted, so the rings are asked where the fourth was.
-fn with_fourth_corner(
+fn triple_trials(
   template: Template,
   image: Bitmap,
   overview: Plane,
-  triple: Triple,
-) -> Placement {
+  triples: [Triple],
+) -> List<Trial> {
+  triples.map(triple => try_triple(template, image, overview, triple))
+}
+
+// Three marks don't show how the page is tilted, so the rings are asked where the fourth was.
+fn try_triple(template: Template, image: Bitmap, overview: Plane, triple: Triple) -> Trial {
   Triple { placement, lost } = triple
-  flat = Warp.from_corners(template.corners, placement) else return placement
+  flat = Warp.from_corners(template.corners, placement) else return :lacks_corners
   contrast = corner_contrast(template, overview, flat, lost)
   var spotter = Spotter(template, image, flat, corner_marks(template, flat, lost), contrast)
-  spotter.scale = spotter.visible_scale(template, flat)
+  if spotter.find_corner(template, flat, lost) is some(corner) {
+    var completed = placement
+    completed[lost] = corner
+    return try_placement(template, image, overview, completed, lost)
+  }
 
-  var completed = placement
-  completed[lost] = spotter.find_corner(template, flat, lost)
-  completed
+  // Any three blots may lie as corners do. With no rings, only an orientation mark vouches for
+  // them.
+  has_marks = not template.orientation_marks.is_empty()
+    and has_dark_marks(template, overview, flat, contrast)
+    and has_square_marks(template, spotter.plane, flat, lost)
+  if has_marks { :lacks_rings } else { :lacks_corners }
 }
 
 fn try_placement(
@@ -404,11 +445,12 @@ fn fit_rings(
 ) -> Registration? {
   claim if result is some(sheet) { has_own_sites(sheet, template) and sheet.lost_corner == lost }
 
-  spotter = Spotter(template, image, flat, corner_marks(template, flat, lost), contrast)
+  var spotter = Spotter(template, image, flat, corner_marks(template, flat, lost), contrast)
+  spotter.scale = rings.best_scale(spotter.plane, some_bubbles(template, flat))
   sheet = try bend_to_rings(template, spotter, flat, lost)
   if sheet.is_nearly_whole() { return sheet }
 
-  scale = spotter.visible_scale(template, flat)
+  scale = rings.best_scale(spotter.plane, spotter.visible_bubbles(template, flat))
   if scale == spotter.scale { return sheet }
   bend_to_rings(template, Spotter { ..spotter, scale }, flat, lost)
 }

@@ -106,6 +106,16 @@ test "a tilted, stretched and bowed sheet is lined up without one corner mark" {
   })
 }
 
+test "three blots that lie as corners do aren't taken for them, unless the rings agree" {
+  var paper = Paper.print(form.letter())
+  for corner in [2, 3] { paper.tear(corner, 30.0) }
+  for corner in form.letter().corners()[..3] {
+    paper.block(corner.scaled(0.5).plus(Point { x: 8.0, y: 110.0 }), 3.0, 3.0, 0.9)
+  }
+
+  expect register_as(paper.form, paper) fails :no_corner_marks
+}
+
 test "a false corner mark doesn't make a sharp scan seem blurred" {
   var paper = Paper.print(form.grid(80.0, 131.0, 1, 13).with_choices(2), 7.0)
   paper.white_out(paper.form.corners()[2], 5.0)

@@ -27,6 +27,7 @@ pub data Spotter {
   scale: F64,
 }
 
+// It takes the rings to be as large as the template says.
 pub fn Spotter.new(
   template: Template,
   image: Bitmap,
@@ -38,26 +39,18 @@ pub fn Spotter.new(
 
   plane = image.shrink(place_bubble(template, flat, template.corners[0]).width() / cells_in_bubble)
   noise = sharpness.noise(plane, corner_marks)
-  scale = rings.best_scale(plane, some_bubbles(template, flat))
-  Spotter {
-    plane,
-    contrast,
-    noise,
-    scale,
-    size: Point { x: template.bubble_width, y: template.bubble_height },
-  }
+  size = Point { x: template.bubble_width, y: template.bubble_height }
+  Spotter { plane, contrast, noise, size, scale: 1.0 }
 }
 
-// Returns the scale of just the rings that show. On a damaged sheet, the hidden ones can outvote
-// them.
-pub fn Spotter.visible_scale(self, template: Template, flat: Warp) -> F64 {
-  showing =
-    some_bubbles(template, flat).filter(ring => rings.shows_near(@plane, ring, @contrast, @noise))
-  rings.best_scale(@plane, showing)
-}
-
-fn some_bubbles(template: Template, warp: Warp) -> List<Oval> {
+// Returns where to look for the rings that tell the scale.
+pub fn some_bubbles(template: Template, warp: Warp) -> List<Oval> {
   template.some_centers(16).map(center => place_bubble(template, warp, center))
+}
+
+// The same, but just those that show. On a damaged sheet, the hidden ones could outvote them.
+pub fn Spotter.visible_bubbles(self, template: Template, warp: Warp) -> List<Oval> {
+  some_bubbles(template, warp).filter(ring => rings.shows_near(@plane, ring, @contrast, @noise))
 }
 
 pub fn Spotter.width(self) -> F64 { @size.x * @scale }
@@ -81,13 +74,17 @@ pub fn Spotter.sight(self, warp: Warp, centers: [Point]) -> List<Sighting> {
 // How far a true sighting may be from its ring, in the template's units.
 pub fn Spotter.tolerance(self) -> F64 { 0.06 * min(@width(), @height()) }
 
-// Returns where the rings say that a lost corner mark was. `flat` fits the other three, and is far
-// out near that corner if the page is tilted. So each round looks again, where the rings that were
-// found so far lead.
-pub fn Spotter.find_corner(self, template: Template, flat: Warp, lost: Corner) -> Point {
+// Returns where the rings say that a lost corner mark was, or none if most of them aren't there.
+// `flat` fits the other three marks, and is far out near that corner if the page is tilted. So each
+// round looks again, where the rings that were found so far lead.
+pub fn Spotter.find_corner(edit self, template: Template, flat: Warp, lost: Corner) -> Point? {
+  visible = @visible_bubbles(template, flat)
+  if visible.is_empty() { return none }
+  @scale = rings.best_scale(@plane, visible)
+
   centers = template.some_centers(rings_for_corner)
   marks = corners.remaining(template, lost).map(point => Sighting { point, shift: origin })
-  var warp = copy flat, found = 0
+  var warp = copy flat, found: Size = 0
   for _ in 0..most_rounds {
     sightings = @sight(warp, centers)
     if sightings.size <= found { break }
@@ -95,8 +92,9 @@ pub fn Spotter.find_corner(self, template: Template, flat: Warp, lost: Corner) -
 
     // Each mark counts for several rings.
     pinned = sightings + marks.flat_map(mark => List.filled(10, mark))
-    warp = warp.bent_to(pinned, @tolerance(), :gentle) else break
+    warp = try warp.bent_to(pinned, @tolerance(), :gentle)
+    if found == centers.size { break }
   }
 
-  warp.apply(template.corners[lost])
+  if found * 2 < centers.size { none } else { warp.apply(template.corners[lost]) }
 }
