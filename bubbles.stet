@@ -64,6 +64,26 @@ export fn read_sheet(
       })
   }
 
+  // The caller is told of the damage, and no question with a missing ring is settled.
+  claim if succeeds {
+    sheet = registration.register(template, image.check())
+    result.lost_corner == (if sheet.lost_corner is some(corner) { corner + 1 } else { 0 })
+      and result.missing_rings == sheet.all_sites().count(site => not site.has_ring)
+      and result.missing_rings * 10 <= sheet.all_sites().size
+      and (every at, sites in sheet.sites {
+        every site in sites {
+          if not site.has_ring { answers[at].status == output.doubtful }
+        }
+      })
+      and every item in review[..result.review_count] {
+        every choice, site in sheet.sites[item.question] {
+          if not site.has_ring {
+            item.reason == output.illegible and has_bit(item.suspects, choice)
+          }
+        }
+      }
+  }
+
   template.check()
   bitmap = image.check()
   if min(answers.size, review.size) < template.questions.size { fail :output_too_small }

@@ -103,6 +103,12 @@ pub fn measure(sheet: Registration, tone: Tone) -> List<List<Measure>> {
     }
   }
 
+  claim every question, sites in sheet.sites {
+    every choice, site in sites {
+      if not site.has_ring { not result[question][choice].is_legible }
+    }
+  }
+
   all_whites = surround.white_bubbles(sheet)
   background = Background.learn(sheet, all_whites, tone)
   List.filled_by(

@@ -82,7 +82,18 @@ pub fn register(template: Template, image: Bitmap) -> Registration fails Problem
     }
   }
 
-  claim if succeeds { has_own_sites(result, template) }
+  claim if succeeds {
+    has_own_sites(result, template) and lacks_a_tenth_at_most(result)
+  }
+
+  // A sheet that lacks a corner, over 2% of its rings or a whole question was checked for a slip.
+  claim if succeeds and result.may_have_slipped(template) {
+    result.lost_corner is none
+      and result.all_sites().count(site => not site.has_ring) * 50 <= result.all_sites().size
+      and every question in result.sites {
+        any site in question { site.has_ring }
+      }
+  }
 
   overview = overview_of(template, image)
   var furthest = Problem.no_corner_marks
@@ -111,6 +122,7 @@ fn try_triples(template: Template, image: Bitmap, overview: Plane) -> Trial fail
   claim if succeeds and result is :fits(sheet) {
     sheet.lost_corner is not none
       and has_own_sites(sheet, template)
+      and lacks_a_tenth_at_most(sheet)
       and any triples in triples_by_cutoff(template, image, overview) {
         is_only_way_up(sheet, triple_trials(template, image, overview, triples))
       }
@@ -189,14 +201,14 @@ fn try_each(template: Template, image: Bitmap, overview: Plane, placements: [Pla
   claim if fit_count(trials) >= 2 { fails :orientation_unknown } else { succeeds }
   claim if succeeds { (result is :fits(_)) == (fit_count(trials) == 1) }
   claim if succeeds and result is :fits(sheet) {
-    is_only_fit(sheet, trials) and has_own_sites(sheet, template)
+    is_only_fit(sheet, trials) and has_own_sites(sheet, template) and lacks_a_tenth_at_most(sheet)
   }
 
   var furthest = Trial.lacks_marks
   for at, placement in placements {
     invariant fit_count(trials[..at]) == if furthest is :fits(_) { 1 } else { 0 }
     invariant if furthest is :fits(sheet) {
-      has_fit(trials, sheet) and has_own_sites(sheet, template)
+      has_fit(trials, sheet) and has_own_sites(sheet, template) and lacks_a_tenth_at_most(sheet)
     }
 
     trial = try_placement(template, image, overview, placement, none)
@@ -234,6 +246,10 @@ spec fn is_only_way_up(sheet: Registration, trials: [Trial]) -> Bool {
   has_fit(trials, sheet) and every trial in trials {
     if trial is :fits(other) { other.is_turned_like(sheet) }
   }
+}
+
+pub spec fn lacks_a_tenth_at_most(sheet: Registration) -> Bool {
+  sheet.all_sites().count(site => not site.has_ring) * 10 <= sheet.all_sites().size
 }
 
 // Each site was looked for where the template puts that very bubble.
@@ -322,8 +338,10 @@ fn try_placement(
       and fit_rings(template, image, flat, lost, corner_contrast(template, overview, flat, lost))
         is some(sheet)
       and has_square_marks(template, sheet.plane, flat, lost)
-      and sheet.all_sites().count(site => not site.has_ring) * 10 <= sheet.all_sites().size)
-  claim if result is :fits(sheet) { has_own_sites(sheet, template) and sheet.lost_corner == lost }
+      and lacks_a_tenth_at_most(sheet))
+  claim if result is :fits(sheet) {
+    has_own_sites(sheet, template) and sheet.lost_corner == lost and lacks_a_tenth_at_most(sheet)
+  }
 
   warp = Warp.from_corners(template.corners, placement) else return :lacks_marks
   contrast = corner_contrast(template, overview, warp, lost)
