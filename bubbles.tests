@@ -815,6 +815,13 @@ test "a tear through some questions sends just those for review" {
   expect results.summary.lost_corner == 3 and 18 <= results.summary.missing_rings <= 20
 }
 
+test "rings that are a third gone against a black lid count as missing, even in a blurred scan" {
+  var paper = office_sheet()
+  paper.tear(2, 116.0)
+  scanner = Scanner { degrees: each(-0.7, 181.0), lid: black_lid, blur: 1 }
+  expect 19 <= Results.read(paper, scanner).summary.missing_rings <= 20
+}
+
 test "a sheet that has lost two corners is refused" {
   var paper = office_sheet()
   for corner in [2, 3] { paper.tear(corner, 30.0) }

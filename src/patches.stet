@@ -18,8 +18,18 @@ const near_black = 0.75
 // first row rules out most bubbles. If the shape is darker than `darkest`, it may be a fill.
 data Shape { rows: List<List<Point>>, darkest: F64 = F64.infinity() }
 
-// The edge or the corner of a patch, which goes farther than a fill spills.
-const wedge = Shape { rows: [1.75, 1.55, 1.35, 1.15, 1.0, 0.85].map(radius => arc(radius, 75.0)) }
+// The edge or the corner of a patch, which goes farther than a fill spills. It narrows toward the
+// center, since a ring seems to lie a little farther from a dark edge than it does.
+const wedge = Shape {
+  rows: [
+    arc(1.75, 75.0),
+    arc(1.55, 75.0),
+    arc(1.35, 75.0),
+    arc(1.15, 70.0),
+    arc(1.0, 50.0),
+    arc(0.9, 20.0),
+  ],
+}
 
 // The end of a tape, which goes farther than two fills that run together.
 const tape = Shape { rows: [1.5, 4.0, 3.4, 2.8, 2.2, 1.2, 1.0, 0.85].map(chord) }
