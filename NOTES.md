@@ -42,6 +42,6 @@ README.md gives the limits of rules 2 and 5 to 9, where a scan has lost a mark, 
 - An orientation fits if it shows every orientation mark and 90% of the rings. A sheet is refused if two fit.
 - A sheet may lack one corner mark and up to a tenth of its rings. A question with a ring that doesn't show is illegible.
 - Three corner marks are tried if four don't fit. A square near a lost corner is left out too, if the rings lie over twice as true without it.
-- A sheet that lacks a corner mark, over 2% of its rings, or all the rings of one question is refused if the template would show at least as many rings a whole row or column away. It's also refused if one line of bubbles lacks its first ring and shows one after its last, as when just one block has slipped.
+- A sheet that lacks a corner mark, over 2% of its rings, or all the rings of one question is refused if the template would show at least as many rings a whole row or column away. It's also refused if two lines of bubbles each lack their first ring and show one after their last, as when just one block has slipped.
 - A question with damage within one ring's width of its rings may go for review. The others are read as on the whole sheet, so nothing is learned from a lost mark or a hidden bubble.
 - Both output arrays need room for every question. Items beyond those that are filled in are left alone.

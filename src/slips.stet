@@ -34,13 +34,15 @@ pub fn is_possible(template: Template, shows_ring: fn(Point) -> Bool) -> Bool {
     if allowed >= 0 { return true }
   }
 
-  // If just one block of the form has slipped, a line of it lacks its first ring, and has one after
-  // its last.
+  // If just one block of the form has slipped, each line of it lacks its first ring, and has one
+  // after its last. One such line may be chance, since the tip of a patch can pass for a ring.
   taken = cells_near(template, centers)
-  shortest(steps).any(step => missing.any(first => {
-    not taken.has(cell_of(template, first.minus(step), 2.0))
-      and shows_ring(place_after(template, taken, first, step))
-  }))
+  shortest(steps).any(
+    step => missing.count(first => {
+      not taken.has(cell_of(template, first.minus(step), 2.0))
+        and shows_ring(place_after(template, taken, first, step))
+    }) >= 2
+  )
 }
 
 // Returns the steps from a bubble to the others in its row and its column, and back.

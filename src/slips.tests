@@ -45,6 +45,11 @@ test "a slip is found in one column of questions" {
   expect may_have_slipped(letter, printed)
 }
 
+test "one stray ring across from a lost one isn't a slip" {
+  printed = centers_of(letter)[1..] + [letter.center(24, 0).plus(down)]
+  expect not may_have_slipped(letter, printed)
+}
+
 test "a lost ring isn't the start of a line if the one before it is right on a cell's center" {
   ovals = Form { ..form.grid(170.0, 159.0, 3, 17), bubble_width: 5.2, bubble_height: 3.6 }
   centers = centers_of(ovals)

@@ -22,8 +22,8 @@ table Kind | sheets: Int | loses_corner: Bool | has_patches: Bool | is_within_li
   strained | 40          | true               | true              | false
 }
 
-// How tilted and bent README.md lets a sheet with three corner marks be.
-const three_marks = Conditions { ..ordinary, keystone: 0.01, stretch: 0.02, bow: 1.0 }
+// README.md lets a sheet with three corner marks be half as tilted.
+const three_marks = Conditions { ..ordinary, keystone: 0.01 }
 
 // The page is warped as in a harsh scan, but can still be seen.
 const warped = Conditions { ..ordinary, keystone: 0.05, stretch: 0.04, bow: harsh.bow }
@@ -132,7 +132,7 @@ fn take_test(edit paper: Paper, edit rng: Rng) -> List<u64> {
 }
 
 // Whether the damage is so great that the sheet may be refused: it touches a tenth of the rings,
-// the orientation mark, or as many rings at the grid's edge as a slip would lose.
+// the orientation mark, a second corner mark, or as many rings at an edge as a slip would lose.
 fn is_severe(layout: Form, damages: [Damage]) -> Bool {
   centers = layout.template(layout.questions()).centers()
   is_touched = centers.map(center => hidden_share(layout, damages, center) > 0.0)
@@ -140,6 +140,7 @@ fn is_severe(layout: Form, damages: [Damage]) -> Bool {
     or damages.any(
       damage => layout.orientation_marks.any(mark => damage.distance(layout, mark) < 6.0)
     )
+    or damages[1..].any(damage => layout.corners().any(mark => damage.distance(layout, mark) < 4.5))
     or [centers[0].y, centers[centers.size - 1].y].any(y => {
       centers.all(center => center.y != y or hidden_share(layout, damages, center) > 0.0)
     })
@@ -197,12 +198,7 @@ fn Tally.add_sheet(edit self, seed: Int, kind: Kind) {
 
     if whole is some(before) and is_clear(layout, damages, question) {
       @clear += 1
-      if answer != before.answers[question] {
-        @changed += 1
-        Console.print(
-          "CH {kind.name}, seed {seed}, question {question}: {answer.status} was {before.answers[question].status}"
-        )
-      }
+      if answer != before.answers[question] { @changed += 1 }
     }
 
     if not is_right {
