@@ -442,6 +442,17 @@ test "light fills that run together on a tight form are kept" {
   }
 }
 
+test "a column of dark fills that run together isn't taken for a tape" {
+  rows = List.filled_by(10, row => List.filled_by(5, column => Bubble {
+    center: Point { x: 28.4 + 5.8 * F64(column), y: 29.0 + 5.8 * F64(row) },
+  }))
+
+  var paper = printed(Form { ..card, rows })
+  radius = each(3.0, 3.15)
+  for question in 0..10 { paper.disc(paper.form.center(question, 2), radius, 0.88) }
+  expect Results.read(paper, askew).summary.missing_rings == 0
+}
+
 test "the shadow of a fold isn't an answer, or a second mark" {
   var paper = printed(form.grid(80.0, 180.0, 1, 20))
   for question in 0..20 by 2 { paper.fill(question, 0, 0.35) }

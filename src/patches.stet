@@ -11,15 +11,21 @@ import ./oval { Oval, absorbed }
 // A lighter patch can't pass for a ring's line, even with noise.
 const lightest_patch = 0.025
 
-// Anything darker counts as one gray, since a black label may lie on another, or let a ring show.
-const near_black = 0.75
-
-// A part of a patch. The points of each row are at one distance from the bubble's center, and the
-// first row rules out most bubbles. If the shape is darker than `darkest`, it may be a fill.
-data Shape { rows: List<List<Point>>, darkest: F64 = F64.infinity() }
+// A part of a patch. The points of each row are at one distance from the bubble's center.
+data Shape {
+  // The first row rules out most bubbles.
+  rows: List<List<Point>>,
+  // If the shape is darker than this, it may be a fill.
+  darkest: F64 = F64.infinity(),
+  // Anything darker than this counts as one gray.
+  black: F64 = F64.infinity(),
+  // Noise may make it vary by this share of its darkness. More would excuse a whole pale ring.
+  leeway: F64 = 0.1,
+}
 
 // The edge or the corner of a patch, which goes farther than a fill spills. It narrows toward the
-// center, since a ring seems to lie a little farther from a dark edge than it does.
+// center, since a ring seems to lie a little farther from a dark edge than it does. A black label
+// may lie on another, or let the ring show a little.
 const wedge = Shape {
   rows: [
     arc(1.75, 75.0),
@@ -29,9 +35,12 @@ const wedge = Shape {
     arc(1.0, 50.0),
     arc(0.9, 20.0),
   ],
+  black: 0.75,
+  leeway: 0.2,
 }
 
-// The end of a tape, which goes farther than two fills that run together.
+// The end of a tape, which goes farther than two fills that run together. If more do, their rings
+// still show through them.
 const tape = Shape { rows: [1.5, 4.0, 3.4, 2.8, 2.2, 1.2, 1.0, 0.85].map(chord) }
 
 // A light patch that barely covers the ring. The ring would show through an erasure.
@@ -66,8 +75,19 @@ fn turned(shape: Shape, steps: Size) -> List<Shape> {
 pub fn hides(plane: Plane, ring: Oval, paper: F64, contrast: F64, noise: F64) -> Bool {
   grain = noise / paper / contrast
   shapes.any(shape => is_covered(shape, grain, point => {
-    absorbed(plane.gray_at(ring.pixel_at(point)), paper) / contrast
+    absorbed(plane.gray_at(pixel_at(ring, point)), paper) / contrast
   }))
+}
+
+// A fill spills as far past a flat ring's side as past its end, so outside the ring, lengths are in
+// its longer radius.
+fn pixel_at(ring: Oval, point: Point) -> Point {
+  radii = point.length()
+  if radii <= 1.0 { return ring.pixel_at(point) }
+
+  to_ring = ring.pixel_at(point.scaled(1.0 / radii)).minus(ring.center)
+  beyond = (radii - 1.0) * max(ring.across.length(), ring.down.length())
+  ring.center.plus(to_ring.scaled(1.0 + beyond / to_ring.length()))
 }
 
 // Whether the whole shape has one darkness. `grain` is how much noise makes that vary.
@@ -76,16 +96,14 @@ fn is_covered(shape: Shape, grain: F64, darkness_at: fn(Point) -> F64) -> Bool {
   for row in shape.rows {
     var total = 0.0
     for point in row {
-      darkness = min(darkness_at(point), near_black)
+      darkness = min(darkness_at(point), shape.black)
       if darkness < max(lightest_patch / 2.0, darkest / 2.0 - grain) { return false }
       total += darkness
     }
 
     mean = total / F64(row.size)
     (lightest, darkest) = (min(lightest, mean), max(darkest, mean))
-
-    // Noise mustn't excuse a whole pale ring.
-    if darkest - lightest > 0.025 + min(grain, 0.1 * lightest) { return false }
+    if darkest - lightest > 0.025 + min(grain, shape.leeway * lightest) { return false }
   }
 
   lightest >= max(lightest_patch, grain) and lightest <= shape.darkest

@@ -135,7 +135,9 @@ fn take_test(edit paper: Paper, edit rng: Rng) -> List<u64> {
 // the orientation mark, a second corner mark, or as many rings at an edge as a slip would lose.
 fn is_severe(layout: Form, damages: [Damage]) -> Bool {
   centers = layout.template(layout.questions()).centers()
-  is_touched = centers.map(center => hidden_share(layout, damages, center) > 0.0)
+  is_touched = centers.map(
+    center => damages.any(damage => damage.distance(layout, center) < 0.6 * layout.bubble_width)
+  )
   is_touched.count(touched => touched) * 10 > centers.size
     or damages.any(
       damage => layout.orientation_marks.any(mark => damage.distance(layout, mark) < 6.0)
