@@ -20,6 +20,7 @@ README.md gives the limits of rules 2 and 5 to 9, where a scan has lost a mark, 
 - A pencil line that runs at least three quarters of the way round a bubble, on its ring or out to one and a half times the ring's width, makes the question doubtful, even beside a good fill. The bubble is a suspect, and the reason is a partial mark, unless the question is illegible. A circle is never an answer, and a properly filled bubble is read as a fill, circled or not.
 - For an oval, that width is its longer one. A circle's line is at least 8% of black, on average over a band that's three eighths of the ring's radius wide, and more in a noisy scan.
 - The form's own lines aren't circles. They're those that nine tenths of the bubbles have around them, and any that run straight past a bubble, level or upright.
+- A question with a hidden bubble teaches the writer's usual mark only by a fill that's at least 20% of black.
 - The sheet's black is that of its corner marks, or of its darkest fill if that's darker. One mark that's under 80% as dark as the others doesn't count.
 - Pencil is measured against the paper just outside its ring. If any bubble of the question is lighter inside than around, as on a tinted form, the paper is taken to be that much lighter. But correction fluid looks the same, so another bubble's white counts only as far as half of the eight nearest questions have a bubble that's as light.
 - A bubble that's dark enough for a mark is illegible if it may just be colored paper. That's if it was compared with a white that's lighter than the paper around its ring by 6% of black, and half of it is less than 6% darker than that paper. Or it's if that paper is itself 17% lighter than the paper farther out, and half of the bubble is less than 20% darker than the latter.
