@@ -1,6 +1,5 @@
 // Proposes which of an image's squares could be the template's corner marks, and in what order.
 
-import arrays
 import math { tau }
 import ./geometry { Point }
 import ./squares { Square }
@@ -99,13 +98,17 @@ fn complete_triple(
   candidates: [Square],
 ) -> Triple? {
   (next, opposite, last) = ((lost + 1) % 4, (lost + 2) % 4, (lost + 3) % 4)
-  printed = arrays.map(template.corners, corner => corner.minus(template.corners[next]))
+  printed = template.corners.map(corner => corner.minus(template.corners[next]))
   diagonal = before.center.minus(after.center)
   to_image = diagonal.over(printed[last])
   side = template.mark_size * to_image.length()
   if not (has_side(after, side) and has_side(before, side)) { return none }
 
-  var placement = arrays.map(printed, corner => after.center.plus(corner.times(to_image)))
+  var placement = [after.center; 4]
+  for at in 0..4 {
+    placement[at] = after.center.plus(printed[at].times(to_image))
+  }
+
   miss = (try nearest(candidates, side, placement[opposite])).minus(placement[opposite])
   if miss.length() > triple_tolerance * diagonal.length() { return none }
 
