@@ -1,7 +1,7 @@
 # Notes
 
 ## Open questions
-There are none.
+- On a form that accepts ticks, should a single-choice question with two ticks, or a tick and a fill, be `multiple`? The ticket doesn't say, and one of them may be a crossing out. So it goes for review, as it does with the switch off.
 
 ## Rules that must always hold
 1. Every question gets exactly one status: answered, blank, multiple or doubtful.
@@ -13,8 +13,10 @@ There are none.
 7. A crooked, faint or upside-down scan gives no answer that differs from the paper.
 8. A question with a bubble that's half or more hidden or gone is doubtful, and that bubble is a suspect.
 9. A damaged sheet never gives an answer that differs from the paper, whether by a wrong way up, a slipped grid or a patch.
+10. With `accepts_ticks` off, no tick or cross is looked for. With it on, a question that ticks don't answer is read just as with it off, and so is `mark_darkness`.
+11. With `accepts_ticks` on, a question whose only mark is a clear tick or cross is answered with that bubble.
 
-README.md gives the limits of rules 2 and 5 to 9, where a scan has lost a mark, can't tell it from print, from an erasure or from the paper, or fits the template in the wrong place.
+README.md gives the limits of rules 2, 5 to 9 and 11, where a scan has lost a mark, can't tell it from print, from an erasure or from the paper, or fits the template in the wrong place.
 
 ## Other rules
 - A pencil line that runs at least three quarters of the way round a bubble, on its ring or out to one and a half times the ring's width, makes the question doubtful, even beside a good fill. The bubble is a suspect, and the reason is a partial mark, unless the question is illegible. A circle is never an answer, and a properly filled bubble is read as a fill, circled or not.
@@ -36,6 +38,9 @@ README.md gives the limits of rules 2 and 5 to 9, where a scan has lost a mark, 
 - One doubtful bubble makes its whole question doubtful, even beside a good mark.
 - Two marks in a single-choice question are `multiple` if the second is at least 70% as dark as the first, and doubtful if not.
 - A multiple-choice question is answered with all of its marks, and is never `multiple`.
+- On a form that accepts ticks, a clear tick or cross is a mark too. It answers its question if every other bubble is empty, or in a multiple-choice question is empty or a mark.
+- Clear means that it spans at least half of a 4.6 mm ring, in a line that's at least 0.4 mm wide and of darkness 50% or more, scanned in gray at 150 dpi or more. It may run about 1 mm past its ring.
+- A tick in a bubble that's circled or illegible goes for review.
 - A printed letter is learned from at least three unfilled bubbles with its label, most of them with no stroke. If it can't be, those bubbles usually go for review, and one that's a quarter bare is never an answer.
 - A ring shows if three quarters of its line is darker than the paper by 5% of black, and by twice the scan's noise. On paper that's darker than gray 100, it takes as many grays as it would there. If pencil lies on the paper just outside it, the paper inside it and farther out is used.
 - A ring doesn't show if a patch hides part of it. That's one even gray from inside the ring to well outside it, or over half of the ring if it's under 20% of black. Pencil that's as even and spills as far counts too.
