@@ -1,0 +1,60 @@
+import /simulator/form { Form }
+import /simulator/paper { Paper }
+
+const middle = Point { x: 40.0, y: 55.0 }
+
+fn bare_paper() -> Paper { Paper.print(Form { ..form.card(), rows: [] }, 6.0) }
+
+// The corners are in millimeters from the center of a 4.6 mm ring.
+fn draw(edit paper: Paper, corners: [(F64, F64)], width: F64 = 0.5) {
+  paper.line(corners.map(((x, y)) => middle.plus(Point { x, y })), width, 0.6)
+}
+
+fn strokes_on(paper: Paper) -> Strokes? {
+  find(grid.map(point => 1.0 - (paper.light_at(middle.plus(point.scaled(2.3))) else 1.0)))
+}
+
+test "a tick is two lines, whether it's small or large, thin or thick, or backward" {
+  var paper = bare_paper()
+  (size, width) = each((0.7, 0.4), (1.0, 0.4), (1.0, 1.0), (1.25, 0.8))
+  hand = each(1.0, -1.0)
+  corners = [(-1.4, 0.0), (-0.3, 1.4), (1.9, -1.9)]
+  draw(edit paper, corners.map(((x, y)) => (x * size * hand, y * size)), width)
+  expect strokes_on(paper) is some(tick)
+    and tick.lines.size == 2
+    and tick.darkness.is_near(0.6, 0.1)
+}
+
+test "a cross is two lines, and a slash is one" {
+  var paper = bare_paper()
+  width = each(0.4, 1.0)
+  draw(edit paper, [(-1.8, -1.8), (1.8, 1.8)], width)
+  expect strokes_on(paper)?.lines.size == 1
+  draw(edit paper, [(1.8, -1.8), (-1.8, 1.8)], width)
+  expect strokes_on(paper)?.lines.size == 2
+}
+
+test "a tick may be rounded" {
+  var paper = bare_paper()
+  draw(edit paper, [(-1.4, 0.0), (-1.0, 0.9), (-0.5, 1.3), (-0.1, 1.0), (0.7, -0.6), (1.9, -1.9)])
+  expect strokes_on(paper) is not none
+}
+
+test "nothing else is a tick or a cross" {
+  var paper = bare_paper()
+  match each(0..8) {
+    0 => {}
+    1 => paper.disc(middle, each(0.4, 0.75, 1.15, 1.5), 0.6)
+    2 => paper.hoop(middle, each(2.5, 3.5), 0.5, 0.6)
+    3 => paper.block(middle.plus(Point { x: 0.0, y: 1.1 }), 4.0, 2.2, 0.6)
+    4 => draw(edit paper, [(-1.5, -1.5), (1.5, -1.2), (-1.5, 1.2), (1.5, 1.5)])
+    5 => draw(edit paper, [(0.0, -0.4), (0.0, 0.4)])
+    6 => draw(edit paper, [(-1.4, 0.0), (-0.3, 1.4), (4.5, -4.5)])
+    else => {
+      paper.disc(middle, 2.3, 0.25)
+      draw(edit paper, [(-1.4, 0.0), (-0.3, 1.4), (1.9, -1.9)])
+    }
+  }
+
+  expect strokes_on(paper) is none
+}
