@@ -5,13 +5,14 @@ must not panic
 must terminate
 
 import ./src/image { Bitmap, Image }
-import ./src/marks { Darkness, Writer }
+import ./src/marks { Darkness, Look, Writer }
 import ./src/output { Answer, Reading, Region, Review, has_one_status, lists_the_doubtful }
 import ./src/pencil
 import ./src/problem { Problem }
 import ./src/registration { Site }
 import ./src/rules
 import ./src/template { Template }
+import ./src/ticks
 import ./src/tone { Tone }
 
 pub data Summary {
@@ -91,9 +92,16 @@ export fn read_sheet(
   sheet = registration.register(template, bitmap)
   measures = pencil.measure(sheet, Tone.of(bitmap, sheet))
   writer = Writer.learn(measures)
+  looks = if template.accepts_ticks {
+    ticks.find(sheet, measures, writer)
+  } else {
+    measures.map(bubbles => List.filled(bubbles.size, Look.other))
+  }
+
   readings = List.filled_by(template.questions.size, at => Reading {
     kind: template.questions[at].kind,
     bubbles: measures[at],
+    looks: looks[at],
     region: region_around(sheet.sites[at], bitmap),
   })
 

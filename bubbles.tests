@@ -1,5 +1,5 @@
 import ./simulator/form { Form }
-import ./simulator/paper { Paper }
+import ./simulator/paper { Paper, Pen }
 import ./simulator/results { Results }
 import ./simulator/scanner { Scanner }
 import ./src/geometry { Point }
@@ -636,8 +636,8 @@ fn span(first: Int, last: Int) -> List<Int> { List.filled_by(last - first + 1, a
 
 // The sample form with squares of darkness 92%, and a fill in each question but those given. Here
 // and below, questions are numbered from 1.
-fn office_sheet(unmarked: [Int] = [], layout: Form = form.letter()) -> Paper {
-  var paper = printed(layout)
+fn office_sheet(unmarked: [Int] = [], layout: Form = form.letter(), dpi: F64 = 200.0) -> Paper {
+  var paper = Paper.print(layout, dpi / 25.4, 0.7)
   for center in layout.orientation_marks + layout.corners() {
     paper.patch(center, form.mark_size, form.mark_size, 0.0, 0.92)
   }
@@ -874,4 +874,78 @@ test "a corner and a question may be outside the image" {
     box => 0 <= box.left < box.right <= scan.width and box.top <= box.bottom <= height
   )
   expect regions[0].top < regions[0].bottom and regions.last()?.top == height
+}
+
+const survey = Form { ..form.letter(), accepts_ticks: true }
+
+fn unmarked_sheet(layout: Form = survey, dpi: F64 = 200.0) -> Paper {
+  office_sheet(span(1, 100), layout, dpi)
+}
+
+// Gives each of these questions a tick or a cross, in A, B, C, D and E in turn.
+fn tick_in_turn(edit paper: Paper, numbers: [Int], is_cross: Bool = false, pen: Pen = Pen {}) {
+  for question in numbers.map(number => number - 1) {
+    center = paper.form.center(question, question % 5)
+    if is_cross { paper.pen_cross(center, pen) } else { paper.pen_tick(center, pen) }
+  }
+}
+
+fn doubts_of(results: Results) -> List<(Int, u8, u64)> {
+  results.review.map(item => (item.question + 1, item.reason, item.suspects))
+}
+
+test "a sheet of ticks or of crosses is answered, if the form accepts them" {
+  var paper = unmarked_sheet()
+  tick_in_turn(edit paper, span(1, 100), each(false, true))
+  results = Results.read(paper, either_way_up())
+  expect results.answers == filled_answers and results.review.is_empty()
+  expect results.summary.mark_darkness == 0
+}
+
+test "ticks and crosses go for review, if the form doesn't accept them" {
+  var paper = unmarked_sheet(form.letter())
+  tick_in_turn(edit paper, span(1, 100), each(false, true))
+  results = Results.read(paper, either_way_up())
+  expect results.count(doubtful) == 100
+  expect doubts_of(results)
+    == span(1, 100).map(number => (number, output.partial_mark, u64(1) << ((number - 1) % 5)))
+}
+
+test "one sheet may have fills, ticks and crosses" {
+  var paper = office_sheet(span(31, 100), survey)
+  tick_in_turn(edit paper, span(31, 60))
+  tick_in_turn(edit paper, span(61, 90), is_cross: true)
+  results = Results.read(paper, either_way_up())
+  expect results.answers[..90] == filled_answers[..90] and results.count(blank) == 10
+  expect results.review.is_empty()
+}
+
+test "ticks and crosses are answered in a thin light line at 150 dpi, and in a thick pen" {
+  (line, darkness, dpi) = each((0.4, 0.5, 150.0), (0.8, 0.9, 200.0))
+  var paper = unmarked_sheet(dpi: dpi)
+  tick_in_turn(edit paper, span(1, 100), each(false, true), Pen { line, darkness })
+  results = Results.read(paper, either_way_up())
+  expect results.answers == filled_answers and results.summary.mark_darkness == 0
+}
+
+test "a multiple-choice question is answered with all of its ticks, crosses and fills" {
+  var paper = unmarked_sheet(Form { ..survey, kind: :multiple_choice })
+  for choice in [0, 2, 3] { paper.pen_tick(survey.center(0, choice), Pen {}) }
+  paper.pen_cross(survey.center(1, 1), Pen {})
+  paper.fill(1, 4, 0.65)
+  tick_in_turn(edit paper, span(4, 100))
+  results = Results.read(paper, either_way_up())
+  expect results.answers[..3].map(answer => (answer.status, answer.choices))
+    == [(answered, 13), (answered, 18), (blank, 0)]
+  expect results.answers[3..] == filled_answers[3..]
+}
+
+test "a circle still goes for review among ticks" {
+  var paper = unmarked_sheet()
+  tick_in_turn(edit paper, span(1, 9) + span(11, 100))
+  paper.circle(9, 1, 6.0, 0.65)
+  results = Results.read(paper, either_way_up())
+  expect doubts_of(results) == [(10, output.partial_mark, 0b00010)]
+  expect results.answers[..9] == filled_answers[..9]
+    and results.answers[10..] == filled_answers[10..]
 }

@@ -12,6 +12,7 @@ pub data Form {
   bubble_width: F64 = 4.6,
   bubble_height: F64 = 4.6,
   kind: Kind = :single_choice,
+  accepts_ticks: Bool = false,
 }
 
 pub const mark_size = 6.0
@@ -78,5 +79,6 @@ pub fn Form.template(self, questions: [Question]) -> Template {
     bubble_width: @bubble_width,
     bubble_height: @bubble_height,
     questions,
+    accepts_ticks: @accepts_ticks,
   }
 }

@@ -17,6 +17,15 @@ pub type Paper {
   tears: [F64; 4] = [0.0; 4],
 }
 
+// How someone draws ticks and crosses. Each of their corners may be `wander` from its place.
+pub data Pen {
+  line: F64 = 0.5,
+  darkness: F64 = 0.65,
+  size: F64 = 1.0,
+  degrees: F64 = 0.0,
+  wander: F64 = 0.3,
+}
+
 // Returns the form with nothing marked. `ink` is the darkness of its rings and letters, and
 // `letter_line` is the width of a letter's lines.
 pub fn Paper.print(
@@ -240,6 +249,25 @@ pub fn Paper.neat_tick(edit self, question: Int, choice: Int, darkness: F64) {
   bottom = @near(center.plus(Point { x: -0.3, y: 1.4 }), 0.3)
   end = @near(center.plus(Point { x: 2.1, y: -2.1 }), 0.3)
   @line([start, bottom, end], 0.35, darkness * (1.0 + @jitter(0.1)))
+}
+
+// Draws the tick of a survey, which is 3.3 mm wide and high at a size of 1.
+pub fn Paper.pen_tick(edit self, center: Point, pen: Pen) {
+  @stroke(center, [(-1.4, 0.0), (-0.3, 1.4), (1.9, -1.9)], pen)
+}
+
+// Its cross is 3.6 mm wide and high.
+pub fn Paper.pen_cross(edit self, center: Point, pen: Pen) {
+  for x in [-1.8, 1.8] { @stroke(center, [(x, -1.8), (-x, 1.8)], pen) }
+}
+
+fn Paper.stroke(edit self, center: Point, corners: [(F64, F64)], pen: Pen) {
+  turn = Point { x: pen.degrees.to_radians().cos(), y: pen.degrees.to_radians().sin() }
+  points = corners.map(((x, y)) => {
+    @near(center.plus(Point { x, y }.times(turn).scaled(pen.size)), pen.wander)
+  })
+
+  @line(points, pen.line, pen.darkness)
 }
 
 // Draws a round line, whose `width` is measured to the middle of it, as a ring's is.

@@ -1,6 +1,6 @@
 // Decides what a question's bubbles say.
 
-import ./marks { Measure, Verdict, Writer }
+import ./marks { Look, Measure, Verdict, Writer }
 import ./template { Kind, max_choices }
 
 pub type Reason = illegible | partial_mark | faint_mark | uneven_marks
@@ -86,6 +86,24 @@ pub fn decide(kind: Kind, bubbles: [Measure], writer: Writer) -> Outcome {
 
   // The lighter mark may be one that was badly erased, which only a person can tell.
   if has_clear_leader(bubbles) { :doubtful(:uneven_marks, suspects) } else { :multiple }
+}
+
+// Returns the answer to a question that has a tick or a cross, or none if anything's left in doubt.
+// Two marks in a single-choice question are, since one may be a crossing out.
+pub fn ticked_answer(kind: Kind, bubbles: [Measure], looks: [Look], writer: Writer) -> u64? {
+  require bubbles.size == looks.size <= max_choices
+
+  if not looks.has(:ticked) { return none }
+
+  var choices: u64 = 0
+  for at, bubble in bubbles {
+    if looks[at] == :other and writer.judge(bubble) == :empty { continue }
+    if looks[at] == :other and writer.judge(bubble) != :mark { return none }
+    if kind == :single_choice and choices != 0 { return none }
+    choices |= u64(1) << at
+  }
+
+  choices
 }
 
 fn has_verdict(bubbles: [Measure], writer: Writer, verdict: Verdict) -> Bool {

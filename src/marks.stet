@@ -35,6 +35,11 @@ pub type Verdict =
   | partial  // It has a tick, a cross, a dot, a circle or a stray line, or what may be print.
   | illegible
 
+// What a closer look shows, on a form that accepts ticks.
+pub type Look =
+  | ticked  // It has a clear tick or cross.
+  | other
+
 // Anything lighter than these can be the scanner's noise, or what's left of the print.
 const noise_darkness = 60
 const noise_peak = 150

@@ -4,7 +4,7 @@
 // array that the caller hadn't initialized would abort the program.
 
 import ./decide { Outcome, Reason }
-import ./marks { Measure, Writer }
+import ./marks { Look, Measure, Writer }
 import ./rules
 import ./template { Kind, max_choices }
 
@@ -42,8 +42,8 @@ pub data Review {
 }
 
 // One question, as it was found on the sheet.
-pub data Reading { kind: Kind, bubbles: List<Measure>, region: Region }
-  where bubbles.size <= max_choices
+pub data Reading { kind: Kind, bubbles: List<Measure>, looks: List<Look>, region: Region }
+  where bubbles.size == looks.size <= max_choices
 
 pub spec fn has_one_status(answer: Answer) -> Bool {
   (answer.status == answered and answer.choices != 0)
@@ -95,7 +95,7 @@ pub fn fill_in(
     invariant count <= question and lists_the_doubtful(review[..count], answers[..question])
 
     answers[question] = answer_for(reading, writer)
-    if decide.decide(reading.kind, reading.bubbles, writer) is :doubtful(reason, suspects) {
+    if outcome_of(reading, writer) is :doubtful(reason, suspects) {
       review[count] = Review { question, reason: code_of(reason), suspects, region: reading.region }
       count += 1
     }
@@ -109,11 +109,18 @@ fn answer_for(reading: Reading, writer: Writer) -> Answer {
   claim rules.is_right_answer(result, reading.kind, reading.bubbles, writer)
   claim rules.does_no_harm(result, reading.kind, reading.bubbles)
 
-  match decide.decide(reading.kind, reading.bubbles, writer) {
+  match outcome_of(reading, writer) {
     :answered(choices) => Answer { status: answered, choices }
     :blank => Answer { status: blank, choices: 0 }
     :multiple => Answer { status: multiple, choices: 0 }
     :doubtful(_, _) => Answer { status: doubtful, choices: 0 }
+  }
+}
+
+fn outcome_of(reading: Reading, writer: Writer) -> Outcome {
+  match decide.ticked_answer(reading.kind, reading.bubbles, reading.looks, writer) {
+    some(choices) => :answered(choices)
+    none => decide.decide(reading.kind, reading.bubbles, writer)
   }
 }
 

@@ -22,8 +22,9 @@ pub type Sketch = List<F64> where it.size == grid.size
 
 type Index = Int where 0 <= it < grid.size
 
-// A line that goes this far is just passing through.
-pub const farthest = 2.0
+// Pencil that goes this far is just passing through. A lone line is likelier to be.
+const farthest_tick = 1.95
+const farthest_slash = 1.6
 
 // The points that are inside the ring's line.
 const inside: List<Index> =
@@ -32,14 +33,23 @@ const inside: List<Index> =
 // Anything lighter may be a smudge, or what's left of the print.
 const lightest_pencil = 0.17
 
+// Pencil can't be told from noise on print that leaves less of the light than this.
+const least_room = 0.35
+
+// A line may be hidden by print that's this dark, for this far.
+const hiding_print = 0.3
+const longest_gap = 0.6
+
 // The part of the lines that's in the ring is at least this long.
 const least_span = 0.8
 
 // A dot or a half fill has a solid patch of this radius.
 const patch_radius = 0.43
 
-// A line may curve this far from straight, and this share of the pencil may stray from both lines.
+// The pencil may be `bend` farther from a straight line than its own thickness explains, and always
+// `least_half_width`. A share of it may stray from both lines.
 const bend = 0.06
+const least_half_width = 0.22
 const stray_share = 0.06
 
 type Offset = Int where -reach <= it <= reach
@@ -63,52 +73,80 @@ const directions: List<Point> = List.filled_by(24, step => {
 })
 
 // `along` has a length of 1.
-pub data Line { center: Point, along: Point }
-
-pub data Strokes { lines: List<Line>, darkness: F64 }
+type Line { center: Point, along: Point }
 
 // Returns how dark the darkest twentieth of a bubble's inside is.
 pub fn peak_of(sketch: Sketch) -> F64 { quantile(inside.map(at => sketch[at]), 0.95) }
 
-// Returns none if the pencil has any other shape.
-pub fn find(pencil: Sketch) -> Strokes? {
+// Returns how dark a bubble's tick or cross is, or none if its pencil has any other shape. `print`
+// is how it looks when it's bare.
+pub fn darkness_of(seen: Sketch, print: Sketch) -> F64? {
+  // How a printed line happens to fall on the pixels hardly shows after a blur.
+  soft_print = blurred(print)
+  pencil = without_print(blurred(seen), soft_print)
+
   // A cross on top of a fill may be meant to cancel it.
   if quantile(inside.map(at => pencil[at]), 0.15) >= lightest_pencil { return none }
 
-  cutoff = max(lightest_pencil, 0.4 * peak_of(pencil))
-  drawn = try joined_to_inside(pencil, cutoff)
-  thickness = try drawn.map(at => depth_at(pencil, at, cutoff)).max()
-  if thickness > patch_radius { return none }
+  cutoff = max(lightest_pencil, peak_of(pencil) / 2.0)
+  drawn = joined_to_inside(pencil, cutoff, soft_print)
+  if drawn.is_empty() { return none }
+
+  depths = drawn.map(at => depth_at(pencil, at, cutoff))
+  if depths.any(depth => depth > patch_radius) { return none }
 
   points = drawn.map(at => grid[at])
-  half_width = thickness + bend
-  lines = fit(points, half_width)
-  on_lines = points.filter(point => lines.any(line => line.distance(point) <= half_width))
-  if F64(on_lines.size) < (1.0 - stray_share) * F64(points.size) { return none }
-  if span(on_lines.filter(point => point.length() <= 1.0)) < least_span { return none }
+  half_width = max(least_half_width, quantile(depths, 0.9) + bend)
+  lines = fit(points, half_width) else return none
+  farthest = if lines.size == 1 { farthest_slash } else { farthest_tick }
+  if points.any(point => point.length() >= farthest) { return none }
 
-  Strokes { lines, darkness: quantile(drawn.map(at => pencil[at]), 0.75) }
+  in_ring = points.filter(point => point.length() <= 1.0 and is_near(point, lines, half_width))
+  if span(in_ring) < least_span { return none }
+
+  sharp = without_print(seen, print)
+  quantile(drawn.map(at => sharp[at]), 0.75)
 }
 
-// Returns the dark points inside the ring, and those that are joined to them, unless they run on.
-fn joined_to_inside(pencil: Sketch, cutoff: F64) -> List<Index>? {
-  var found = inside.filter(at => pencil[at] >= cutoff), is_found = List.filled(grid.size, false)
-  for at in found { is_found[at] = true }
-  for done in 0..grid.size {
-    at = found.get(done) else break
-    if grid[at].length() >= farthest { return none }
+// Pencil can only darken what the print has left light.
+fn without_print(seen: Sketch, print: Sketch) -> Sketch {
+  List.filled_by(grid.size, at => (seen[at] - print[at]) / max(1.0 - print[at], least_room))
+}
 
-    // A line is followed over a small gap, where print hides it.
-    for step in nearby {
-      if step.length > 0.25 { break }
+fn blurred(sketch: Sketch) -> Sketch { smeared(smeared(sketch, 1), side) }
+
+// Mixes each point with the ones that are `step` before and after it. The edges stay as they are.
+fn smeared(sketch: Sketch, step: u8) -> Sketch {
+  List.filled_by(grid.size, at => {
+    if not 0 < at / step % side < side - 1 { return sketch[at] }
+    (sketch[at - step] + 2.0 * sketch[at] + sketch[at + step]) / 4.0
+  })
+}
+
+// Returns the pencil inside the ring and all that's joined to it.
+fn joined_to_inside(pencil: Sketch, cutoff: F64, print: Sketch) -> List<Index> {
+  // Each point has the length that the pencil has been hidden for, on the way to it.
+  var reached = inside.filter(at => pencil[at] >= cutoff).map(at => (at, 0.0))
+  var is_reached = List.filled(grid.size, false)
+  for (at, _) in reached { is_reached[at] = true }
+  for done in 0..grid.size {
+    (at, hidden) = reached.get(done) else break
+    for step in nearby[..8] {
       next = step.from(at) else continue
-      if is_found[next] or pencil[next] < cutoff { continue }
-      is_found[next] = true
-      found.push(next)
+      if is_reached[next] { continue }
+      if pencil[next] >= cutoff {
+        reached.push((next, 0.0))
+      } else if print[next] >= hiding_print and hidden + step.length <= longest_gap {
+        reached.push((next, hidden + step.length))
+      } else {
+        continue
+      }
+
+      is_reached[next] = true
     }
   }
 
-  found
+  reached.filter(((_, hidden)) => hidden == 0.0).map(((at, _)) => at)
 }
 
 // Returns how far a point is from the pencil's edge.
@@ -119,37 +157,57 @@ fn depth_at(pencil: Sketch, at: Index, cutoff: F64) -> F64 {
 
 fn Line.distance(self, point: Point) -> F64 { @along.cross(point.minus(@center)).abs() }
 
-// Returns the one or two lines that pass nearest to the points.
-fn fit(points: [Point], half_width: F64) -> List<Line> {
-  var first = fullest_band(points, half_width)
-  rest = points.filter(point => first.distance(point) > half_width)
-  if rest.is_empty() { return [first] }
+fn is_near(point: Point, lines: [Line], half_width: F64) -> Bool {
+  lines.any(line => line.distance(point) <= half_width)
+}
 
-  var second = axis_of(rest)
-  for _ in 0..4 {
+// Returns as few lines as pass within `half_width` of nearly all the points, or none if two can't.
+fn fit(points: [Point], half_width: F64) -> List<Line>? {
+  only = axis_of(points)
+  if covers([only], points, half_width) { return [only] }
+
+  // The fullest band is usually an arm, but it may cut across both.
+  bands = directions.map(along => fullest_band(points, along))
+  for (band, _) in bands.sorted_by(((_, count)) => -F64(count)) {
+    (first, second) = pair_from(band, points, half_width)
+
+    // Two that lie side by side would cover a scribble.
+    are_crossed = first.along.cross(second.along).abs() >= 0.35
+    if are_crossed and covers([first, second], points, half_width) { return [first, second] }
+  }
+
+  none
+}
+
+fn covers(lines: [Line], points: [Point], half_width: F64) -> Bool {
+  F64(points.count(point => not is_near(point, lines, half_width)))
+    <= stray_share * F64(points.size)
+}
+
+// Returns the narrow band that runs this way and has the most points, and how many it has.
+fn fullest_band(points: [Point], along: Point) -> (Line, Int) {
+  var counts = List.filled(side, 0)
+  for point in points {
+    counts[(along.cross(point) * F64(steps) + F64(reach) + 0.5).to_int_clamped(0, side - 1)] += 1
+  }
+
+  totals = List.filled_by(side - 2, at => counts[at] + counts[at + 1] + counts[at + 2])
+  best = totals.find_max_by(total => total) else never
+  center = Point { x: -along.y, y: along.x }.scaled(F64(best + 1 - reach) / F64(steps))
+  (Line { center, along }, totals[best])
+}
+
+// Adds a second line for the points that the first one misses, and moves both to fit.
+fn pair_from(start: Line, points: [Point], half_width: F64) -> (Line, Line) {
+  var first = start, second = axis_of(points.filter(point => start.distance(point) > half_width))
+  for _ in 0..3 {
     (first, second) = (
       axis_of(points.filter(point => first.distance(point) <= second.distance(point))),
       axis_of(points.filter(point => first.distance(point) > second.distance(point))),
     )
   }
 
-  // Two that lie side by side would cover a scribble.
-  if first.along.cross(second.along).abs() < 0.35 { [axis_of(points)] } else { [first, second] }
-}
-
-// Returns the line through the straight band that has the most points.
-fn fullest_band(points: [Point], half_width: F64) -> Line {
-  var best = Line { center: origin, along: directions[0] }, most = 0
-  for along in directions {
-    for step in -steps..=steps {
-      center = Point { x: -along.y, y: along.x }.scaled(F64(step) / F64(steps))
-      line = Line { center, along }
-      count = points.count(point => line.distance(point) <= half_width)
-      if count > most { (best, most) = (line, count) }
-    }
-  }
-
-  axis_of(points.filter(point => best.distance(point) <= half_width))
+  (first, second)
 }
 
 // Returns the line that fits the points best, by least squares.

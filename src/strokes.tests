@@ -10,34 +10,33 @@ fn draw(edit paper: Paper, corners: [(F64, F64)], width: F64 = 0.5) {
   paper.line(corners.map(((x, y)) => middle.plus(Point { x, y })), width, 0.6)
 }
 
-fn strokes_on(paper: Paper) -> Strokes? {
-  find(grid.map(point => 1.0 - (paper.light_at(middle.plus(point.scaled(2.3))) else 1.0)))
+fn tick_on(paper: Paper) -> F64? {
+  seen = grid.map(point => 1.0 - (paper.light_at(middle.plus(point.scaled(2.3))) else 1.0))
+  darkness_of(seen, List.filled(grid.size, 0.0))
 }
 
-test "a tick is two lines, whether it's small or large, thin or thick, or backward" {
+test "a tick is found, whether it's small or large, thin or thick, or backward" {
   var paper = bare_paper()
   (size, width) = each((0.7, 0.4), (1.0, 0.4), (1.0, 1.0), (1.25, 0.8))
   hand = each(1.0, -1.0)
   corners = [(-1.4, 0.0), (-0.3, 1.4), (1.9, -1.9)]
   draw(edit paper, corners.map(((x, y)) => (x * size * hand, y * size)), width)
-  expect strokes_on(paper) is some(tick)
-    and tick.lines.size == 2
-    and tick.darkness.is_near(0.6, 0.1)
+  expect tick_on(paper) is some(darkness) and darkness.is_near(0.6, 0.1)
 }
 
-test "a cross is two lines, and a slash is one" {
+test "a slash and a cross are found" {
   var paper = bare_paper()
   width = each(0.4, 1.0)
   draw(edit paper, [(-1.8, -1.8), (1.8, 1.8)], width)
-  expect strokes_on(paper)?.lines.size == 1
+  expect tick_on(paper) is not none
   draw(edit paper, [(1.8, -1.8), (-1.8, 1.8)], width)
-  expect strokes_on(paper)?.lines.size == 2
+  expect tick_on(paper) is not none
 }
 
 test "a tick may be rounded" {
   var paper = bare_paper()
   draw(edit paper, [(-1.4, 0.0), (-1.0, 0.9), (-0.5, 1.3), (-0.1, 1.0), (0.7, -0.6), (1.9, -1.9)])
-  expect strokes_on(paper) is not none
+  expect tick_on(paper) is not none
 }
 
 test "nothing else is a tick or a cross" {
@@ -56,5 +55,5 @@ test "nothing else is a tick or a cross" {
     }
   }
 
-  expect strokes_on(paper) is none
+  expect tick_on(paper) is none
 }

@@ -30,6 +30,8 @@ pub data Template {
   bubble_width: F64,
   bubble_height: F64,
   questions: [Question],
+  // Whether a clear tick or cross counts as a mark. If not, it goes for review.
+  accepts_ticks: Bool = false,
 }
 
 pub fn Template.check(self) fails Problem {
