@@ -1,11 +1,13 @@
 // Reads scans of a 100-question form, and prints each sheet's answers, damage and review list.
 //
-//   read_sheet SCAN.pgm...
+//   read_sheet [--ticks] SCAN.pgm...
 //
+// With --ticks, a clear tick or cross counts as a mark.
 // It exits with 0 if every sheet was read and printed, and with 1 if any wasn't.
 #include <inttypes.h>
 #include <stdio.h>
 #include <stdlib.h>
+#include <string.h>
 
 #include "bubbles.h"
 #include "pgm.h"
@@ -94,14 +96,16 @@ static bool read_file(const bubbles_Template *form, const char *path) {
 }
 
 int main(int argc, char **argv) {
-  if (argc < 2) {
-    fputs("usage: read_sheet SCAN.pgm...\n", stderr);
+  bubbles_Template form = sample_form();
+  form.accepts_ticks = argc > 1 && strcmp(argv[1], "--ticks") == 0;
+  int first = form.accepts_ticks ? 2 : 1;
+  if (argc <= first) {
+    fputs("usage: read_sheet [--ticks] SCAN.pgm...\n", stderr);
     return 2;
   }
 
-  bubbles_Template form = sample_form();
   int status = 0;
-  for (int at = 1; at < argc; at++) {
+  for (int at = first; at < argc; at++) {
     if (!read_file(&form, argv[at])) status = 1;
   }
 

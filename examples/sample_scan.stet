@@ -1,9 +1,10 @@
 // Writes a made-up scan of a filled form, as a PGM file, for those who have no scanner at hand.
-// The sheet is crooked, faint and upside down. It can be torn, and have a label on it.
+// The sheet is crooked, faint and upside down. It can be torn, have a label on it, or have ticks
+// in place of fills.
 
 import io
 import /simulator/form
-import /simulator/paper { Paper }
+import /simulator/paper { Paper, Pen }
 import /simulator/scanner { Scanner }
 import /src/geometry { Point }
 
@@ -17,6 +18,15 @@ fn filled_sheet(dots_per_mm: F64) -> Paper {
   paper.fill(4, 4, 0.27)  // Question 5 is either a light E or a poor erasure.
   paper.tick(5, 2, 0.7)   // Question 6 has a tick.
   for question in 6..100 { paper.fill(question, question % 5, 0.6) }
+  paper
+}
+
+fn ticked_sheet(dots_per_mm: F64) -> Paper {
+  var paper = Paper.print(form.letter(), dots_per_mm, 0.7)
+  for question in 0..100 {
+    paper.pen_tick(paper.form.center(question, question % 5), Pen {})
+  }
+
   paper
 }
 
@@ -35,8 +45,9 @@ fn main() -> u8 {
     shading: 0.15,
   }
 
-  var paper = filled_sheet(F64(dpi) / 25.4)
-  for damage in args[2..] {
+  is_ticked = args.size > 2 and args[2] == "ticked"
+  var paper = if is_ticked { ticked_sheet(F64(dpi) / 25.4) } else { filled_sheet(F64(dpi) / 25.4) }
+  for damage in args[if is_ticked { 3 } else { 2 }..] {
     if damage == "torn" {
       paper.tear(2, 30.0)
     } else if damage == "labeled" {
@@ -52,6 +63,8 @@ fn main() -> u8 {
 }
 
 fn usage() -> u8 {
-  Log.line("usage: sample_scan FILE.pgm DPI [torn] [labeled], where DPI is from 10 to 1200")
+  Log.line(
+    "usage: sample_scan FILE.pgm DPI [ticked] [torn] [labeled], where DPI is from 10 to 1200"
+  )
   2
 }

@@ -31,6 +31,28 @@ done
 
 ./from_c scan.pgm
 
+# Ticks are answers with --ticks, and go for review without it.
+./sample_scan ticked.pgm 200 ticked
+./read_sheet --ticks ticked.pgm > printed
+diff - printed <<'END'
+ticked.pgm: turned -176 degrees
+   1: A B C D E A B C D E A B C D E A B C D E A B C D E
+  26: A B C D E A B C D E A B C D E A B C D E A B C D E
+  51: A B C D E A B C D E A B C D E A B C D E A B C D E
+  76: A B C D E A B C D E A B C D E A B C D E A B C D E
+END
+./read_sheet ticked.pgm > printed
+test "$(tr -cd '?' < printed | wc -c)" -eq 100
+test "$(grep -c '^  review .*: partial mark' printed)" -eq 100
+
+for switch in "" --ticks; do
+  status=0
+  ./read_sheet $switch > printed 2> errors || status=$?
+  test "$status" = 2
+  test ! -s printed
+  echo "usage: read_sheet [--ticks] SCAN.pgm..." | diff - errors
+done
+
 # A damaged sheet has a line that says what it lacks.
 for damage in torn labeled "torn labeled"; do
   ./sample_scan damaged.pgm 200 $damage
