@@ -949,3 +949,30 @@ test "a circle still goes for review among ticks" {
   expect results.answers[..9] == filled_answers[..9]
     and results.answers[10..] == filled_answers[10..]
 }
+
+const survey_card = Form { ..card, accepts_ticks: true }
+
+test "erased fills and erased ticks aren't answers, and light ones don't spoil a tick" {
+  var paper = printed(Form { ..survey_card.without_letters(), kind: each(Kind.all) })
+  tick_in_turn(edit paper, span(1, 8))
+  paper.fill(0, 3, 0.12)
+  paper.fill(1, 1, 0.12)
+  paper.fill(2, 0, 0.22)
+  for question in [3, 8] {
+    paper.pen_tick(card.center(question, 1), Pen { darkness: 0.1 })
+  }
+
+  for question in [4, 9] {
+    paper.pen_tick(card.center(question, 1), Pen { darkness: 0.25 })
+  }
+
+  expect text_of(paper, askew) == "A B ? D ? A B C - ?"
+}
+
+test "a pale form doesn't make an erased tick look clear" {
+  var paper = printed(survey_card.without_letters())
+  paper.fade(0.3)
+  tick_in_turn(edit paper, span(1, 9))
+  tick_in_turn(edit paper, [10], pen: Pen { darkness: 0.15 })
+  expect text_of(paper, askew) == "A B C D E A B C D ?"
+}

@@ -12,6 +12,9 @@ pub type Outcome =
   | multiple
   | doubtful(Reason, u64)  // The set has each bubble that isn't plainly empty.
 
+// No erasure is this dark.
+const plain_fill = 280
+
 // Something is there, and it's at least half as dark as the other bubble.
 pub spec fn rivals(bubble: Measure, other: Measure) -> Bool {
   bubble.darkness * 2 >= other.darkness
@@ -93,17 +96,28 @@ pub fn decide(kind: Kind, bubbles: [Measure], writer: Writer) -> Outcome {
 pub fn ticked_answer(kind: Kind, bubbles: [Measure], looks: [Look], writer: Writer) -> u64? {
   require bubbles.size == looks.size <= max_choices
 
-  if not looks.has(:ticked) { return none }
+  if bubbles.any(bubble => not bubble.is_legible) { return none }
+  tick = bubbles[try looks.find(:ticked)]
 
+  // A sheet with no fills doesn't show how hard its writer presses, but a tick does.
+  ticker = Writer { ..writer, typical: max(writer.typical, tick.peak) }
   var choices: u64 = 0
   for at, bubble in bubbles {
-    if looks[at] == :other and writer.judge(bubble) == :empty { continue }
-    if looks[at] == :other and writer.judge(bubble) != :mark { return none }
+    is_clean = looks[at] == :clean and bubble.may_be_clean() and not bubble.is_circled
+    is_tick = looks[at] == :ticked and not bubble.is_circled
+    if not is_tick and (is_clean or ticker.judge(bubble) == :empty) { continue }
+    if not is_tick and not is_fill_beside(bubble, tick, writer) { return none }
     if kind == :single_choice and choices != 0 { return none }
     choices |= u64(1) << at
   }
 
   choices
+}
+
+// On a sheet with no other fills, a heavy erasure passes for a light writer's mark.
+fn is_fill_beside(bubble: Measure, tick: Measure, writer: Writer) -> Bool {
+  writer.judge(bubble) == :mark
+    and (bubble.darkness >= plain_fill or bubble.darkness * 100 >= tick.peak * 45)
 }
 
 fn has_verdict(bubbles: [Measure], writer: Writer, verdict: Verdict) -> Bool {

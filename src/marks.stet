@@ -38,6 +38,7 @@ pub type Verdict =
 // What a closer look shows, on a form that accepts ticks.
 pub type Look =
   | ticked  // It has a clear tick or cross.
+  | clean   // It has nothing but its print.
   | other
 
 // Anything lighter than these can be the scanner's noise, or what's left of the print.
@@ -46,6 +47,9 @@ const noise_peak = 150
 
 // A light tick's peak can be this low where a bold letter hides most of it.
 const lightest_stroke = 130
+
+// Any stroke adds this much to its bubble's darkness.
+const lightest_pencil = 25
 
 // Nothing lighter than this is a mark, and nothing this dark is an erasure, whoever wrote it.
 pub const lightest_mark = 200
@@ -56,8 +60,11 @@ fn Measure.is_filled(self) -> Bool { @darkness * 100 >= @peak * 55 }
 // Whether pencil was added, and is all in a line or a spot. An eraser leaves nothing so uneven,
 // however hard the writer presses. A printed line that falls badly on the pixels adds no darkness.
 fn Measure.is_plain_stroke(self) -> Bool {
-  @peak >= lightest_stroke and @darkness >= 25 and @darkness * 100 < @peak * 45
+  @peak >= lightest_stroke and @darkness >= lightest_pencil and @darkness * 100 < @peak * 45
 }
+
+// Whether its measure leaves room for it to have no pencil at all.
+pub fn Measure.may_be_clean(self) -> Bool { @darkness < lightest_pencil }
 
 // Returns the darkness of a question's likeliest mark, or none if it has nothing like one.
 pub fn darkest_fill(bubbles: [Measure]) -> Darkness? {

@@ -30,6 +30,9 @@ const farthest_slash = 1.6
 const inside: List<Index> =
   List.filled_by(grid.size, at => Index(at)).filter(at => grid[at].length() <= 0.85)
 
+// A bare bubble's print leaves less than this.
+const faintest_trace = 0.15
+
 // Anything lighter may be a smudge, or what's left of the print.
 const lightest_pencil = 0.17
 
@@ -78,8 +81,13 @@ type Line { center: Point, along: Point }
 // Returns how dark the darkest twentieth of a bubble's inside is.
 pub fn peak_of(sketch: Sketch) -> F64 { quantile(inside.map(at => sketch[at]), 0.95) }
 
-// Returns how dark a bubble's tick or cross is, or none if its pencil has any other shape. `print`
-// is how it looks when it's bare.
+// Whether a bubble shows nothing beyond `print`, which is how it looks when it's bare.
+pub fn is_clean(seen: Sketch, print: Sketch) -> Bool {
+  pencil = without_print(blurred(seen), blurred(print))
+  inside.all(at => pencil[at] < faintest_trace)
+}
+
+// Returns how dark a bubble's tick or cross is, or none if its pencil has any other shape.
 pub fn darkness_of(seen: Sketch, print: Sketch) -> F64? {
   // How a printed line happens to fall on the pixels hardly shows after a blur.
   soft_print = blurred(print)

@@ -40,7 +40,7 @@ pub fn find(sheet: Registration, measures: [List<Measure>], writer: Writer) -> L
   questions.map(question => question.map(spot => {
     if not may_be_ticked(spot.bubble, writer) { return Look.other }
     print = prints.get(spot.site.label) else return Look.other
-    if is_ticked(sketch_of(sheet, spot.site, black), print) { Look.ticked } else { Look.other }
+    look_at(sketch_of(sheet, spot.site, black), print)
   }))
 }
 
@@ -76,7 +76,10 @@ fn learn_print(sheet: Registration, bare: [Spot], black: F64) -> Sketch {
   List.filled_by(grid.size, at => quantile(sketches.map(sketch => sketch[at]), 0.5))
 }
 
-fn is_ticked(seen: Sketch, print: Sketch) -> Bool {
-  darkness = strokes.darkness_of(seen, print) else return false
-  darkness >= lightest_tick
+fn look_at(seen: Sketch, print: Sketch) -> Look {
+  if strokes.darkness_of(seen, print) is some(darkness) and darkness >= lightest_tick {
+    return :ticked
+  }
+
+  if strokes.is_clean(seen, print) { :clean } else { :other }
 }
