@@ -90,10 +90,11 @@ export fn read_sheet(
   if min(answers.size, review.size) < template.questions.size { fail :output_too_small }
 
   sheet = registration.register(template, bitmap)
-  measures = pencil.measure(sheet, Tone.of(bitmap, sheet))
+  tone = Tone.of(bitmap, sheet)
+  measures = pencil.measure(sheet, tone)
   writer = Writer.learn(measures)
   looks = if template.accepts_ticks {
-    ticks.find(sheet, measures, writer)
+    ticks.find(sheet, tone, measures, writer)
   } else {
     measures.map(bubbles => List.filled(bubbles.size, Look.other))
   }

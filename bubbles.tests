@@ -976,3 +976,50 @@ test "a pale form doesn't make an erased tick look clear" {
   tick_in_turn(edit paper, [10], pen: Pen { darkness: 0.15 })
   expect text_of(paper, askew) == "A B C D E A B C D ?"
 }
+
+test "ticks and crosses are answered, however often they're in the same letter" {
+  var paper = unmarked_sheet()
+  (others, is_cross) = each((0, false), (0, true), (4, false), (40, true))
+  choices = List.filled_by(100, question => if question < others { question % 2 } else { 2 })
+  for question, choice in choices {
+    center = survey.center(question, choice)
+    if is_cross { paper.pen_cross(center, Pen {}) } else { paper.pen_tick(center, Pen {}) }
+  }
+
+  expect Results.read(paper, askew).answers
+    == choices.map(choice => Answer { status: answered, choices: 1 << choice })
+}
+
+test "a second mark in a letter that's mostly ticked isn't taken for its print" {
+  var paper = printed(survey_card)
+  for question in 0..6 { paper.pen_tick(card.center(question, 2), Pen {}) }
+  for question in 6..10 { paper.pen_tick(card.center(question, 0), Pen {}) }
+  match each(0..3) {
+    0 => paper.neat_tick(9, 2, 0.35)
+    1 => paper.dot(9, 2, 2.3, 0.25)
+    else => paper.pen_tick(card.center(9, 2), Pen {})
+  }
+
+  expect text_of(paper, askew) == "C C C C C C A A A ?"
+}
+
+test "a lone checkbox is answered with its tick, among bubbles that have letters" {
+  var layout = copy survey_card
+  layout.rows[9] = [Bubble { center: card.center(9, 0) }]
+  var paper = printed(layout)
+  paper.pen_tick(card.center(9, 0), Pen {})
+  expect text_of(paper, askew) == "- - - - - - - - - A"
+}
+
+test "a printed tick or cross is never an answer" {
+  var paper = printed(Form { ..survey_card, kind: :multiple_choice })
+  pen = Pen { size: each(0.6, 1.0), line: each(0.2, 0.5, 0.8), wander: 0.0 }
+  for question in 0..10 {
+    paper.pen_tick(card.center(question, 1), pen)
+    paper.pen_cross(card.center(question, 3), pen)
+  }
+
+  scanner =
+    each(askew, Scanner { ..askew, dots_in_pixel: 1.8 }, Scanner { ..askew, threshold: 128 })
+  expect Results.read(paper, scanner).count(answered) == 0
+}

@@ -49,13 +49,13 @@ const noise_peak = 150
 const lightest_stroke = 130
 
 // Any stroke adds this much to its bubble's darkness.
-const lightest_pencil = 25
+pub const lightest_pencil = 25
 
 // Nothing lighter than this is a mark, and nothing this dark is an erasure, whoever wrote it.
 pub const lightest_mark = 200
 
 // Whether the pencil is spread over the bubble, and not just in a stroke or two.
-fn Measure.is_filled(self) -> Bool { @darkness * 100 >= @peak * 55 }
+pub fn Measure.is_filled(self) -> Bool { @darkness * 100 >= @peak * 55 }
 
 // Whether pencil was added, and is all in a line or a spot. An eraser leaves nothing so uneven,
 // however hard the writer presses. A printed line that falls badly on the pixels adds no darkness.
@@ -64,7 +64,7 @@ fn Measure.is_plain_stroke(self) -> Bool {
 }
 
 // Whether its measure leaves room for it to have no pencil at all.
-pub fn Measure.may_be_clean(self) -> Bool { @darkness < lightest_pencil }
+pub fn Measure.may_be_clean(self) -> Bool { @may_be_print or @darkness < lightest_pencil }
 
 // Returns the darkness of a question's likeliest mark, or none if it has nothing like one.
 pub fn darkest_fill(bubbles: [Measure]) -> Darkness? {

@@ -234,6 +234,22 @@ fn learn_letter(examples: [Example], tone: Tone) -> Print? {
   Print.learn(pictures_of(if has_few_strokes { examples } else { unmarked }), tone)
 }
 
+// Whether these bubbles settle what's printed in them, and have nothing else.
+pub fn show_their_letter(sheet: Registration, sites: [Site], tone: Tone, black: F64) -> Bool {
+  examples = sites.map(site => Example {
+    picture: picture_of(sheet, site, [], black),
+    close_up: darkness_at(sheet, site, [], black, close_samples),
+  })
+
+  learn_letter(examples, tone) is not none
+}
+
+// Whether most of these bubbles differ far more than any print does.
+pub fn are_handwritten(sheet: Registration, sites: [Site], tone: Tone, black: F64) -> Bool {
+  pictures = sites.map(site => picture_of(sheet, site, [], black))
+  pictures.size >= least_examples and not are_alike(pictures, tone, 2.0 * tone.print_variation)
+}
+
 fn pictures_of(examples: [Example]) -> List<Picture> { examples.map(example => example.picture) }
 
 // Leaves out the examples that have a stroke beyond the part that three quarters of them share. A

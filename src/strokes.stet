@@ -43,8 +43,9 @@ const least_room = 0.35
 const hiding_print = 0.3
 const longest_gap = 0.6
 
-// The part of the lines that's in the ring is at least this long.
+// The part of the lines that's in the ring is at least this long, and they cover this many points.
 const least_span = 0.8
+const least_points = 24
 
 // A dot or a half fill has a solid patch of this radius.
 const patch_radius = 0.43
@@ -98,7 +99,7 @@ pub fn darkness_of(seen: Sketch, print: Sketch) -> F64? {
 
   cutoff = max(lightest_pencil, peak_of(pencil) / 2.0)
   drawn = joined_to_inside(pencil, cutoff, soft_print)
-  if drawn.is_empty() { return none }
+  if drawn.size < least_points { return none }
 
   depths = drawn.map(at => depth_at(pencil, at, cutoff))
   if depths.any(depth => depth > patch_radius) { return none }
@@ -112,8 +113,12 @@ pub fn darkness_of(seen: Sketch, print: Sketch) -> F64? {
   in_ring = points.filter(point => point.length() <= 1.0 and is_near(point, lines, half_width))
   if span(in_ring) < least_span { return none }
 
-  sharp = without_print(seen, print)
-  quantile(drawn.map(at => sharp[at]), 0.75)
+  // Pencil is doubled where the lines cross.
+  single = drawn.filter(at => lines.count(line => line.distance(grid[at]) <= half_width) == 1)
+  if single.is_empty() { return none }
+
+  // Only a little is allowed for the print, or the noise on a bold letter would darken an erasure.
+  quantile(single.map(at => (seen[at] - print[at]) / max(1.0 - print[at], 0.75)), 0.85)
 }
 
 // Pencil can only darken what the print has left light.

@@ -2,23 +2,40 @@
 // bubbles that would otherwise go for review, and leaves their measures as they are.
 
 import ./circles
-import ./marks { Look, Measure, Writer }
+import ./marks { Look, Measure, Writer, lightest_pencil }
 import ./oval { absorbed }
+import ./pencil
 import ./ranks { quantile }
 import ./registration { Registration, Site }
 import ./strokes { Sketch, grid }
+import ./tone { Tone }
 
-// A clear tick is darker than this even in a blurred scan, and an erased one is lighter.
-const lightest_tick = 0.33
+// A clear tick's line is darker than this even in a blurred scan, and an erased one's is lighter.
+const lightest_tick = 0.305
+
+// The smallest clear tick adds more than this to its bubble's darkness.
+const tick_weight = 45
 
 // A label's print is learned from this many bubbles, if it has them.
 const most_examples = 12
 
+// A letter stays within this many radii of its bubble's center.
+const letter_radius = 0.7
+
 // A bubble, and what was measured in it.
 data Spot { site: Site, bubble: Measure }
 
+// How the bubbles with one label look when they're bare, and how dark they then measure. That's
+// none if the sheet has no such bubble, and the sketch may then have a little pencil in it.
+data Print { sketch: Sketch, bare_darkness: F64? }
+
 // Returns what's seen in each question's bubbles.
-pub fn find(sheet: Registration, measures: [List<Measure>], writer: Writer) -> List<List<Look>> {
+pub fn find(
+  sheet: Registration,
+  tone: Tone,
+  measures: [List<Measure>],
+  writer: Writer,
+) -> List<List<Look>> {
   require measures.size == sheet.sites.size
   require every at, sites in sheet.sites { measures[at].size == sites.size }
 
@@ -28,33 +45,46 @@ pub fn find(sheet: Registration, measures: [List<Measure>], writer: Writer) -> L
     })
   })
 
-  spots = questions.flat_map(question => question)
-  black = blackest(sheet, spots.filter(spot => writer.judge(spot.bubble) is :mark | :partial))
-  var prints = Map<u8, Sketch>()
-  for label, examples in spots
-      .filter(spot => is_bare(spot.bubble))
-      .group_by(spot => spot.site.label) {
-    prints[label] = learn_print(sheet, examples, black)
+  spots = questions.flat_map(question => question).filter(spot => spot.bubble.is_legible)
+  black = blackest(sheet, spots)
+  var prints = Map<u8, Print>()
+  for label, labeled in spots.group_by(spot => spot.site.label) {
+    // In black and white, a thin letter comes and goes, and can pass for a tick.
+    if tone == :black_and_white or not labeled.any(spot => is_in_doubt(spot, writer)) { continue }
+
+    found = from_bare_bubbles(sheet, tone, labeled, black)
+      else (if label == 0 { from_other_labels(sheet, spots, black) } else { none })
+      else from_ticked_bubbles(sheet, tone, labeled, black)
+    if found is some(print) { prints[label] = print }
   }
 
   questions.map(question => question.map(spot => {
-    if not may_be_ticked(spot.bubble, writer) { return Look.other }
+    if not is_in_doubt(spot, writer) { return Look.other }
     print = prints.get(spot.site.label) else return Look.other
-    look_at(sketch_of(sheet, spot.site, black), print)
+    look_at(sketch_of(sheet, spot.site, black), spot.bubble, print)
   }))
 }
 
-fn may_be_ticked(bubble: Measure, writer: Writer) -> Bool {
-  writer.judge(bubble) is :partial | :faint and not bubble.is_circled and not bubble.may_be_print
+fn is_in_doubt(spot: Spot, writer: Writer) -> Bool {
+  writer.judge(spot.bubble) is :partial | :faint and not spot.bubble.is_circled
 }
 
-// Whether it's empty, whoever wrote on the sheet.
-fn is_bare(bubble: Measure) -> Bool { Writer { typical: 0, darkest: 0 }.judge(bubble) == :empty }
+fn look_at(seen: Sketch, bubble: Measure, print: Print) -> Look {
+  if print.bare_darkness is some(bare) and F64(bubble.darkness - lightest_pencil) < bare {
+    return if strokes.is_clean(seen, print.sketch) { :clean } else { :other }
+  }
+
+  darkness = strokes.darkness_of(seen, print.sketch) else return :other
+
+  // Print that was learned from ticked bubbles takes a little off each tick.
+  share = if print.bare_darkness is none { 0.85 } else { 1.0 }
+  if darkness >= share * lightest_tick { :ticked } else { :other }
+}
 
 // Returns the share of light that's absorbed by the corner marks, or by the darkest pencil if
 // that's more. On a form that was printed pale, an erased tick would otherwise count as dark.
-fn blackest(sheet: Registration, marked: [Spot]) -> F64 {
-  darkest = marked.max_by(spot => spot.bubble.peak) else return sheet.contrast
+fn blackest(sheet: Registration, spots: [Spot]) -> F64 {
+  darkest = spots.max_by(spot => spot.bubble.peak + spot.bubble.darkness) else return sheet.contrast
   max(sheet.contrast, strokes.peak_of(sketch_of(sheet, darkest.site, 1.0)))
 }
 
@@ -67,19 +97,65 @@ fn sketch_of(sheet: Registration, site: Site, black: F64) -> Sketch {
   })
 }
 
-// Returns how dark the print often is, in and around these bare bubbles.
-fn learn_print(sheet: Registration, bare: [Spot], black: F64) -> Sketch {
-  require not bare.is_empty()
+// Learns a label's print from those of its bubbles that have no pencil, if it's plain which do.
+fn from_bare_bubbles(sheet: Registration, tone: Tone, labeled: [Spot], black: F64) -> Print? {
+  unlearned = labeled.filter(spot => spot.bubble.may_be_print)
+  if unlearned.is_empty() { return print_of(sheet, labeled.filter(is_bare), black) }
 
-  count = min(bare.size, most_examples)
-  sketches = List.filled_by(count, at => sketch_of(sheet, bare[at * bare.size / count].site, black))
-  List.filled_by(grid.size, at => quantile(sketches.map(sketch => sketch[at]), 0.5))
+  // The letter wasn't learned, perhaps because too many of its bubbles are ticked.
+  bare = try lighter_by_a_tick(unlearned)
+  if not pencil.show_their_letter(sheet, bare.map(spot => spot.site), tone, black) { return none }
+  print_of(sheet, bare, black)
 }
 
-fn look_at(seen: Sketch, print: Sketch) -> Look {
-  if strokes.darkness_of(seen, print) is some(darkness) and darkness >= lightest_tick {
-    return :ticked
+// Whether it's empty, whoever wrote on the sheet.
+fn is_bare(spot: Spot) -> Bool {
+  Writer { typical: 0, darkest: 0 }.judge(spot.bubble) == :empty
+}
+
+// Returns the lightest three bubbles and any that are like them, if most of the rest are darker by
+// a tick.
+fn lighter_by_a_tick(spots: [Spot]) -> List<Spot>? {
+  sorted = spots.sorted_by(spot => F64(spot.bubble.darkness))
+  third = (try sorted.get(2)).bubble.darkness
+  count = sorted.count(spot => spot.bubble.darkness < third + lightest_pencil)
+  (light, dark) = (sorted[..count], sorted[count..])
+  gap = (try dark.get(dark.size / 2)).bubble.darkness - (try light.get(count / 2)).bubble.darkness
+  if gap >= tick_weight { some(copy light) } else { none }
+}
+
+// A bubble with no label looks like any other, apart from the letter.
+fn from_other_labels(sheet: Registration, spots: [Spot], black: F64) -> Print? {
+  var print = try print_of(sheet, spots.filter(is_bare), black)
+  for at, point in grid {
+    if point.length() < letter_radius { print.sketch[at] = 0.0 }
   }
 
-  if strokes.is_clean(seen, print) { :clean } else { :other }
+  print
+}
+
+// Even if every bubble is ticked, the print is nearly all that they share.
+fn from_ticked_bubbles(sheet: Registration, tone: Tone, labeled: [Spot], black: F64) -> Print? {
+  unfilled = labeled.filter(spot => spot.bubble.may_be_print or not spot.bubble.is_filled())
+  if not pencil.are_handwritten(sheet, unfilled.map(spot => spot.site), tone, black) { return none }
+  Print { sketch: try shared_by(sheet, unfilled, black, 0.1), bare_darkness: none }
+}
+
+fn print_of(sheet: Registration, bare: [Spot], black: F64) -> Print? {
+  if bare.is_empty() { return none }
+
+  Print {
+    sketch: try shared_by(sheet, bare, black, 0.5),
+    bare_darkness: quantile(bare.map(spot => F64(spot.bubble.darkness)), 0.5),
+  }
+}
+
+// Returns the darkness at each point that all but this share of the bubbles have.
+fn shared_by(sheet: Registration, spots: [Spot], black: F64, share: F64) -> Sketch? {
+  if spots.is_empty() { return none }
+
+  count = min(spots.size, most_examples)
+  sketches =
+    List.filled_by(count, at => sketch_of(sheet, spots[at * spots.size / count].site, black))
+  List.filled_by(grid.size, at => quantile(sketches.map(sketch => sketch[at]), share))
 }
