@@ -1023,3 +1023,11 @@ test "a printed tick or cross is never an answer" {
     each(askew, Scanner { ..askew, dots_in_pixel: 1.8 }, Scanner { ..askew, threshold: 128 })
   expect Results.read(paper, scanner).count(answered) == 0
 }
+
+test "a letter isn't a tick, even if it's painted out of most of its bubbles" {
+  var paper = printed(Form { ..survey_card, kind: :multiple_choice })
+  paper.dye(each(0.0, 0.4))
+  (choice, count) = (each(0, 2), each(4, 8))
+  for question in 0..count { paper.white_out(card.center(question, choice), 1.8) }
+  expect Results.read(paper, askew).count(answered) == 0
+}

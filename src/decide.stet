@@ -1,6 +1,6 @@
 // Decides what a question's bubbles say.
 
-import ./marks { Look, Measure, Verdict, Writer }
+import ./marks { Look, Measure, Verdict, Writer, lightest_pencil }
 import ./template { Kind, max_choices }
 
 pub type Reason = illegible | partial_mark | faint_mark | uneven_marks
@@ -104,7 +104,7 @@ pub fn ticked_answer(kind: Kind, bubbles: [Measure], looks: [Look], writer: Writ
   var choices: u64 = 0
   for at, bubble in bubbles {
     is_clean = looks[at] == :clean and bubble.may_be_clean() and not bubble.is_circled
-    is_tick = looks[at] == :ticked and not bubble.is_circled
+    is_tick = looks[at] == :ticked and bubble.darkness >= lightest_pencil and not bubble.is_circled
     if not is_tick and (is_clean or ticker.judge(bubble) == :empty) { continue }
     if not is_tick and not is_fill_beside(bubble, tick, writer) { return none }
     if kind == :single_choice and choices != 0 { return none }

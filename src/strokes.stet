@@ -26,6 +26,9 @@ type Index = Int where 0 <= it < grid.size
 const farthest_tick = 1.95
 const farthest_slash = 1.6
 
+// What stays this far from the center may be part of a circle, or of a ring that's out of place.
+const nearest_arc = 0.55
+
 // The points that are inside the ring's line.
 const inside: List<Index> =
   List.filled_by(grid.size, at => Index(at)).filter(at => grid[at].length() <= 0.85)
@@ -79,6 +82,9 @@ const directions: List<Point> = List.filled_by(24, step => {
 // `along` has a length of 1.
 type Line { center: Point, along: Point }
 
+// How dark its lines are, and how far they go from the bubble's center.
+pub data Tick { darkness: F64, extent: F64 }
+
 // Returns how dark the darkest twentieth of a bubble's inside is.
 pub fn peak_of(sketch: Sketch) -> F64 { quantile(inside.map(at => sketch[at]), 0.95) }
 
@@ -88,8 +94,8 @@ pub fn is_clean(seen: Sketch, print: Sketch) -> Bool {
   inside.all(at => pencil[at] < faintest_trace)
 }
 
-// Returns how dark a bubble's tick or cross is, or none if its pencil has any other shape.
-pub fn darkness_of(seen: Sketch, print: Sketch) -> F64? {
+// Returns a bubble's tick or cross, or none if its pencil has any other shape.
+pub fn find(seen: Sketch, print: Sketch) -> Tick? {
   // How a printed line happens to fall on the pixels hardly shows after a blur.
   soft_print = blurred(print)
   pencil = without_print(blurred(seen), soft_print)
@@ -107,8 +113,10 @@ pub fn darkness_of(seen: Sketch, print: Sketch) -> F64? {
   points = drawn.map(at => grid[at])
   half_width = max(least_half_width, quantile(depths, 0.9) + bend)
   lines = fit(points, half_width) else return none
-  farthest = if lines.size == 1 { farthest_slash } else { farthest_tick }
-  if points.any(point => point.length() >= farthest) { return none }
+  distances = points.map(point => point.length())
+  extent = quantile(distances, 1.0)
+  if quantile(distances, 0.0) > nearest_arc { return none }
+  if extent >= (if lines.size == 1 { farthest_slash } else { farthest_tick }) { return none }
 
   in_ring = points.filter(point => point.length() <= 1.0 and is_near(point, lines, half_width))
   if span(in_ring) < least_span { return none }
@@ -118,7 +126,8 @@ pub fn darkness_of(seen: Sketch, print: Sketch) -> F64? {
   if single.is_empty() { return none }
 
   // Only a little is allowed for the print, or the noise on a bold letter would darken an erasure.
-  quantile(single.map(at => (seen[at] - print[at]) / max(1.0 - print[at], 0.75)), 0.85)
+  darknesses = single.map(at => (seen[at] - print[at]) / max(1.0 - print[at], 0.75))
+  Tick { darkness: quantile(darknesses, 0.85), extent }
 }
 
 // Pencil can only darken what the print has left light.

@@ -12,7 +12,7 @@ fn draw(edit paper: Paper, corners: [(F64, F64)], width: F64 = 0.5) {
 
 fn tick_on(paper: Paper) -> F64? {
   seen = grid.map(point => 1.0 - (paper.light_at(middle.plus(point.scaled(2.3))) else 1.0))
-  darkness_of(seen, List.filled(grid.size, 0.0))
+  find(seen, List.filled(grid.size, 0.0))?.darkness
 }
 
 test "a tick is found, whether it's small or large, thin or thick, or backward" {
@@ -41,7 +41,7 @@ test "a tick may be rounded" {
 
 test "nothing else is a tick or a cross" {
   var paper = bare_paper()
-  match each(0..8) {
+  match each(0..9) {
     0 => {}
     1 => paper.disc(middle, each(0.4, 0.75, 1.15, 1.5), 0.6)
     2 => paper.hoop(middle, each(2.5, 3.5), 0.5, 0.6)
@@ -49,6 +49,7 @@ test "nothing else is a tick or a cross" {
     4 => draw(edit paper, [(-1.5, -1.5), (1.5, -1.2), (-1.5, 1.2), (1.5, 1.5)])
     5 => draw(edit paper, [(0.0, -0.4), (0.0, 0.4)])
     6 => draw(edit paper, [(-1.4, 0.0), (-0.3, 1.4), (4.5, -4.5)])
+    7 => draw(edit paper, [(-1.5, -0.9), (-0.6, -1.7), (0.6, -1.7), (1.5, -0.9)], 0.4)
     else => {
       paper.disc(middle, 2.3, 0.25)
       draw(edit paper, [(-1.4, 0.0), (-0.3, 1.4), (1.9, -1.9)])

@@ -13,14 +13,21 @@ import ./tone { Tone }
 // A clear tick's line is darker than this even in a blurred scan, and an erased one's is lighter.
 const lightest_tick = 0.305
 
+// In a very noisy scan, the grain can line up as a tick that's less than this many times as dark.
+const grains_in_tick = 6.0
+
 // The smallest clear tick adds more than this to its bubble's darkness.
 const tick_weight = 45
 
 // A label's print is learned from this many bubbles, if it has them.
 const most_examples = 12
 
-// A letter stays within this many radii of its bubble's center.
-const letter_radius = 0.7
+// A letter stays within this many radii of its bubble's center, and is at least this dark.
+const letter_radius = 0.75
+const lightest_letter = 0.1
+
+// A bubble may be white on a tint that's this dark. Anything whiter may be correction fluid.
+const darkest_tint = 0.15
 
 // A bubble, and what was measured in it.
 data Spot { site: Site, bubble: Measure }
@@ -61,7 +68,8 @@ pub fn find(
   questions.map(question => question.map(spot => {
     if not is_in_doubt(spot, writer) { return Look.other }
     print = prints.get(spot.site.label) else return Look.other
-    look_at(sketch_of(sheet, spot.site, black), spot.bubble, print)
+    grain = sheet.noise / spot.site.gray_around / black
+    look_at(sketch_of(sheet, spot.site, black), spot, print, grain)
   }))
 }
 
@@ -69,16 +77,27 @@ fn is_in_doubt(spot: Spot, writer: Writer) -> Bool {
   writer.judge(spot.bubble) is :partial | :faint and not spot.bubble.is_circled
 }
 
-fn look_at(seen: Sketch, bubble: Measure, print: Print) -> Look {
-  if print.bare_darkness is some(bare) and F64(bubble.darkness - lightest_pencil) < bare {
+// `grain` is how much noise makes the darkness vary.
+fn look_at(seen: Sketch, spot: Spot, print: Print, grain: F64) -> Look {
+  if print.bare_darkness is some(bare) and F64(spot.bubble.darkness - lightest_pencil) < bare {
     return if strokes.is_clean(seen, print.sketch) { :clean } else { :other }
   }
 
-  darkness = strokes.darkness_of(seen, print.sketch) else return :other
+  tick = strokes.find(seen, print.sketch) else return :other
+  if spot.site.label != 0 and tick.extent <= letter_radius and not print.has_letter() {
+    return :other
+  }
 
   // Print that was learned from ticked bubbles takes a little off each tick.
   share = if print.bare_darkness is none { 0.85 } else { 1.0 }
-  if darkness >= share * lightest_tick { :ticked } else { :other }
+  if tick.darkness >= max(share * lightest_tick, grains_in_tick * grain) { :ticked } else { :other }
+}
+
+// Whether the letter is sure to be in the sketch. If it was painted out of the bubbles that were
+// learned from, it would pass for a small tick in the others.
+fn Print.has_letter(self) -> Bool {
+  letter = List.filled_by(grid.size, at => if grid[at].length() < 0.55 { @sketch[at] } else { 0.0 })
+  @bare_darkness is not none and strokes.peak_of(letter) >= lightest_letter
 }
 
 // Returns the share of light that's absorbed by the corner marks, or by the darkest pencil if
@@ -89,8 +108,7 @@ fn blackest(sheet: Registration, spots: [Spot]) -> F64 {
 }
 
 fn sketch_of(sheet: Registration, site: Site, black: F64) -> Sketch {
-  // A bubble may be white on a tint.
-  inside = circles.lighter_side(site)
+  inside = min(circles.lighter_side(site), site.gray_around / (1.0 - darkest_tint))
   grid.map(point => {
     paper = if point.dot(point) <= 1.0 { inside } else { site.gray_around }
     absorbed(sheet.plane.gray_at(site.oval.pixel_at(point)), paper) / black
@@ -157,5 +175,5 @@ fn shared_by(sheet: Registration, spots: [Spot], black: F64, share: F64) -> Sket
   count = min(spots.size, most_examples)
   sketches =
     List.filled_by(count, at => sketch_of(sheet, spots[at * spots.size / count].site, black))
-  List.filled_by(grid.size, at => quantile(sketches.map(sketch => sketch[at]), share))
+  List.filled_by(grid.size, at => max(0.0, quantile(sketches.map(sketch => sketch[at]), share)))
 }
