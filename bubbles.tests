@@ -1031,3 +1031,41 @@ test "a letter isn't a tick, even if it's painted out of most of its bubbles" {
   for question in 0..count { paper.white_out(card.center(question, choice), 1.8) }
   expect Results.read(paper, askew).count(answered) == 0
 }
+
+test "noise isn't a tick" {
+  paper = Paper.print(Form { ..survey_card.without_letters(), kind: :multiple_choice }, 5.0, 0.9)
+  scanner = Scanner { black: 195.0, noise: 8.0, seed: each(0..20) }
+  expect Results.read(paper, scanner).count(answered) == 0
+}
+
+test "a streak, a stray line, a staple and a fold aren't ticks" {
+  var paper = printed(Form { ..survey_card, kind: each(Kind.all) })
+  paper.line([card.center(0, 3), card.center(2, 3)], 0.6, 0.9)
+  paper.line([card.center(4, 0), card.center(4, 0).plus(at_mm(-6.0, -3.0))], 0.5, 0.65)
+  paper.line([card.center(6, 4).plus(at_mm(-1.5, 0.0)), at_mm(64.0, 66.0)], 0.8, 0.8)
+  paper.crease(card.center(8, 2), 0.0, 0.4, 0.6)
+  expect text_of(paper, askew) == "? ? ? - ? - ? - ? -"
+}
+
+test "a circle, a zigzag, half a fill and a second mark go for review, even on a survey" {
+  var paper = printed(survey_card.without_letters())
+  tick_in_turn(edit paper, span(1, 4) + [9, 10])
+  paper.circle(0, 0, 5.6, 0.65)
+  paper.circle(1, 3, 5.2, 0.65)
+  paper.pen_cross(card.center(2, 0), Pen {})
+  paper.fill(3, 0, 0.65)
+  paper.hoop(card.center(4, 1).plus(at_mm(1.3, 0.5)), 5.0, 0.5, 0.65)
+  paper.scribble(5, 2, 3, 0.65)
+  paper.half_fill(6, 3, 90.0, 0.65)
+  paper.dot(7, 4, 2.6, 0.65)
+  results = Results.read(paper, askew)
+  expect results.review == Results.of_scan(card.without_letters(), askew.scan(paper)).review[..8]
+  expect results.answers[8..] == filled_answers[8..10]
+}
+
+test "a tick doesn't answer a question that has a hidden bubble" {
+  var paper = printed(survey_card)
+  tick_in_turn(edit paper, span(1, 10))
+  paper.white_out(card.center(5, 3), 3.0)
+  expect text_of(paper, askew) == "A B C D E ? B C D E"
+}

@@ -1,7 +1,8 @@
 // What the library makes of a simulated sheet.
 
+import ./form { Form }
 import ./paper { Paper }
-import ./scanner { Scanner }
+import ./scanner { Scan, Scanner }
 import /bubbles { Summary }
 import /src/output { Answer, Region, Review, answered, blank, doubtful, multiple }
 import /src/template { Kind }
@@ -9,12 +10,16 @@ import /src/template { Kind }
 pub data Results { answers: List<Answer>, review: List<Review>, summary: Summary }
 
 pub fn Results.read(paper: Paper, scanner: Scanner) -> Results {
-  count = paper.form.rows.size
+  Results.of_scan(paper.form, scanner.scan(paper))
+}
+
+pub fn Results.of_scan(layout: Form, scan: Scan) -> Results {
+  count = layout.rows.size
   nowhere = Region { left: 0, top: 0, right: 0, bottom: 0 }
   var answers = List.filled(count, Answer { status: 0, choices: 0 })
   var review = List.filled(count, Review { question: 0, reason: 0, suspects: 0, region: nowhere })
-  template = paper.form.template(paper.form.questions())
-  summary = bubbles.read_sheet(template, scanner.scan(paper).image(), edit answers, edit review)
+  template = layout.template(layout.questions())
+  summary = bubbles.read_sheet(template, scan.image(), edit answers, edit review)
   review.truncate(summary.review_count)
   Results { answers, review, summary }
 }

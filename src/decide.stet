@@ -1,6 +1,6 @@
 // Decides what a question's bubbles say.
 
-import ./marks { Look, Measure, Verdict, Writer, lightest_pencil }
+import ./marks { Look, Measure, Verdict, Writer }
 import ./template { Kind, max_choices }
 
 pub type Reason = illegible | partial_mark | faint_mark | uneven_marks
@@ -11,9 +11,6 @@ pub type Outcome =
   | blank
   | multiple
   | doubtful(Reason, u64)  // The set has each bubble that isn't plainly empty.
-
-// No erasure is this dark.
-const plain_fill = 280
 
 // Something is there, and it's at least half as dark as the other bubble.
 pub spec fn rivals(bubble: Measure, other: Measure) -> Bool {
@@ -96,28 +93,16 @@ pub fn decide(kind: Kind, bubbles: [Measure], writer: Writer) -> Outcome {
 pub fn ticked_answer(kind: Kind, bubbles: [Measure], looks: [Look], writer: Writer) -> u64? {
   require bubbles.size == looks.size <= max_choices
 
-  if bubbles.any(bubble => not bubble.is_legible) { return none }
   tick = bubbles[try looks.find(:ticked)]
-
-  // A sheet with no fills doesn't show how hard its writer presses, but a tick does.
-  ticker = Writer { ..writer, typical: max(writer.typical, tick.peak) }
   var choices: u64 = 0
   for at, bubble in bubbles {
-    is_clean = looks[at] == :clean and bubble.may_be_clean() and not bubble.is_circled
-    is_tick = looks[at] == :ticked and bubble.darkness >= lightest_pencil and not bubble.is_circled
-    if not is_tick and (is_clean or ticker.judge(bubble) == :empty) { continue }
-    if not is_tick and not is_fill_beside(bubble, tick, writer) { return none }
-    if kind == :single_choice and choices != 0 { return none }
+    verdict = writer.judge_beside(tick, bubble, looks[at])
+    if verdict == :empty { continue }
+    if verdict != :mark or (kind == :single_choice and choices != 0) { return none }
     choices |= u64(1) << at
   }
 
-  choices
-}
-
-// On a sheet with no other fills, a heavy erasure passes for a light writer's mark.
-fn is_fill_beside(bubble: Measure, tick: Measure, writer: Writer) -> Bool {
-  writer.judge(bubble) == :mark
-    and (bubble.darkness >= plain_fill or bubble.darkness * 100 >= tick.peak * 45)
+  if choices == 0 { none } else { some(choices) }
 }
 
 fn has_verdict(bubbles: [Measure], writer: Writer, verdict: Verdict) -> Bool {

@@ -75,6 +75,11 @@ test "a tick doesn't answer its question beside anything doubtful" {
   expect beside_tick(each(Kind.all), doubt, each(Look.other, Look.clean)) is none
 }
 
+test "a dark tick doesn't make a light stroke beside it an erasure" {
+  bubbles = [Measure { darkness: 300, peak: 830 }, Measure { darkness: 0, peak: 186 }]
+  expect ticked_answer(each(Kind.all), bubbles, [:ticked, :other], no_fills) is none
+}
+
 test "a second mark beside a tick counts, but only in a multiple-choice question" {
   (other, look) = each((a_tick, Look.ticked), (Measure { darkness: 300, peak: 350 }, Look.other))
   expect beside_tick(:multiple_choice, other, look) == 0b11

@@ -54,6 +54,9 @@ pub const lightest_pencil = 25
 // Nothing lighter than this is a mark, and nothing this dark is an erasure, whoever wrote it.
 pub const lightest_mark = 200
 
+// A fill this dark is no erasure, even beside a tick in ink.
+const plain_fill = 280
+
 // Whether the pencil is spread over the bubble, and not just in a stroke or two.
 pub fn Measure.is_filled(self) -> Bool { @darkness * 100 >= @peak * 55 }
 
@@ -62,9 +65,6 @@ pub fn Measure.is_filled(self) -> Bool { @darkness * 100 >= @peak * 55 }
 fn Measure.is_plain_stroke(self) -> Bool {
   @peak >= lightest_stroke and @darkness >= lightest_pencil and @darkness * 100 < @peak * 45
 }
-
-// Whether its measure leaves room for it to have no pencil at all.
-pub fn Measure.may_be_clean(self) -> Bool { @may_be_print or @darkness < lightest_pencil }
 
 // Returns the darkness of a question's likeliest mark, or none if it has nothing like one.
 pub fn darkest_fill(bubbles: [Measure]) -> Darkness? {
@@ -130,6 +130,28 @@ pub fn Writer.judge(self, bubble: Measure) -> Verdict {
   if bubble.may_be_print or not bubble.is_filled() { return :partial }
   if @is_dark_enough(bubble.darkness) { return :mark }
   if bubble.is_circled { :partial } else { :faint }
+}
+
+// Judges a bubble again, in a question that has a clear tick or cross. A sheet with no fills
+// doesn't show how hard its writer presses, but that tick does.
+pub fn Writer.judge_beside(self, tick: Measure, bubble: Measure, look: Look) -> Verdict {
+  verdict = @judge(bubble)
+  if verdict == :mark and bubble.darkness < plain_fill and bubble.darkness * 100 < tick.peak * 45 {
+    return :faint
+  }
+
+  if verdict is :empty | :mark | :illegible or bubble.is_circled { return verdict }
+
+  has_pencil = bubble.darkness >= lightest_pencil
+  if look == :ticked {
+    return if has_pencil { :mark } else { verdict }
+  }
+
+  if look == :clean and (bubble.may_be_print or not has_pencil) { return :empty }
+
+  is_even = bubble.is_filled() or bubble.peak < noise_peak
+  ticker = Writer { ..self, typical: max(@typical, tick.peak) }
+  if is_even and ticker.can_ignore(bubble) { :empty } else { verdict }
 }
 
 // Whatever was learned of the writer, a bubble that's ignored is under half as dark as any mark.

@@ -59,6 +59,9 @@ const bend = 0.06
 const least_half_width = 0.22
 const stray_share = 0.06
 
+// The pencil that's apart from the lines may be this share of them.
+const apart_share = 0.15
+
 type Offset = Int where -reach <= it <= reach
 data Step { x: Offset, y: Offset, length: F64 }
 
@@ -104,8 +107,12 @@ pub fn find(seen: Sketch, print: Sketch) -> Tick? {
   if quantile(inside.map(at => pencil[at]), 0.15) >= lightest_pencil { return none }
 
   cutoff = max(lightest_pencil, peak_of(pencil) / 2.0)
-  drawn = joined_to_inside(pencil, cutoff, soft_print)
+  drawn = joined_to(try inside.max_by(at => pencil[at]), pencil, cutoff, soft_print)
   if drawn.size < least_points { return none }
+
+  // Specks can lie in a line too.
+  apart = inside.count(at => pencil[at] >= cutoff and not drawn.has(at))
+  if F64(apart) > apart_share * F64(drawn.size) { return none }
 
   depths = drawn.map(at => depth_at(pencil, at, cutoff))
   if depths.any(depth => depth > patch_radius) { return none }
@@ -145,12 +152,12 @@ fn smeared(sketch: Sketch, step: u8) -> Sketch {
   })
 }
 
-// Returns the pencil inside the ring and all that's joined to it.
-fn joined_to_inside(pencil: Sketch, cutoff: F64, print: Sketch) -> List<Index> {
+// Returns all the pencil that's joined to a point.
+fn joined_to(start: Index, pencil: Sketch, cutoff: F64, print: Sketch) -> List<Index> {
   // Each point has the length that the pencil has been hidden for, on the way to it.
-  var reached = inside.filter(at => pencil[at] >= cutoff).map(at => (at, 0.0))
+  var reached: List<(Index, F64)> = [(start, 0.0)]
   var is_reached = List.filled(grid.size, false)
-  for (at, _) in reached { is_reached[at] = true }
+  is_reached[start] = true
   for done in 0..grid.size {
     (at, hidden) = reached.get(done) else break
     for step in nearby[..8] {

@@ -41,7 +41,7 @@ test "a tick may be rounded" {
 
 test "nothing else is a tick or a cross" {
   var paper = bare_paper()
-  match each(0..9) {
+  match each(0..10) {
     0 => {}
     1 => paper.disc(middle, each(0.4, 0.75, 1.15, 1.5), 0.6)
     2 => paper.hoop(middle, each(2.5, 3.5), 0.5, 0.6)
@@ -50,6 +50,7 @@ test "nothing else is a tick or a cross" {
     5 => draw(edit paper, [(0.0, -0.4), (0.0, 0.4)])
     6 => draw(edit paper, [(-1.4, 0.0), (-0.3, 1.4), (4.5, -4.5)])
     7 => draw(edit paper, [(-1.5, -0.9), (-0.6, -1.7), (0.6, -1.7), (1.5, -0.9)], 0.4)
+    8 => for x in [-1.2, 1.2] { paper.disc(middle.plus(Point { x, y: 0.0 }), 0.6, 0.6) }
     else => {
       paper.disc(middle, 2.3, 0.25)
       draw(edit paper, [(-1.4, 0.0), (-0.3, 1.4), (1.9, -1.9)])
