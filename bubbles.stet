@@ -56,13 +56,29 @@ export fn read_sheet(
     measures = pencil.measure(sheet, Tone.of(bitmap, sheet))
     writer = Writer.learn(measures)
     (every at, question in template.questions {
-      rules.is_right_answer(answers[at], question.kind, measures[at], writer)
-        and rules.does_no_harm(answers[at], question.kind, measures[at])
+      if not template.accepts_ticks {
+        rules.is_right_answer(answers[at], question.kind, measures[at], writer)
+          and rules.does_no_harm(answers[at], question.kind, measures[at])
+      }
     })
+      and result.mark_darkness == writer.typical
       and (every item in review[..result.review_count] {
         rules.explains(item, measures[item.question], writer)
           and item.region == region_around(sheet.sites[item.question], bitmap)
       })
+  }
+
+  // If the form accepts ticks, it also follows from those that were found in its bubbles.
+  claim if succeeds and template.accepts_ticks {
+    bitmap = image.check()
+    sheet = registration.register(template, bitmap)
+    measures = pencil.measure(sheet, Tone.of(bitmap, sheet))
+    writer = Writer.learn(measures)
+    looks = ticks.find(sheet, Tone.of(bitmap, sheet), measures, writer)
+    every at, question in template.questions {
+      rules.is_right_with_ticks(answers[at], question.kind, measures[at], looks[at], writer)
+        and rules.takes_a_lone_tick(answers[at], measures[at], looks[at], writer)
+    }
   }
 
   // The caller is told of the damage, and no question with a missing ring is settled.

@@ -1,6 +1,7 @@
 // Decides what a question's bubbles say.
 
 import ./marks { Look, Measure, Verdict, Writer }
+import ./rules
 import ./template { Kind, max_choices }
 
 pub type Reason = illegible | partial_mark | faint_mark | uneven_marks
@@ -93,16 +94,28 @@ pub fn decide(kind: Kind, bubbles: [Measure], writer: Writer) -> Outcome {
 pub fn ticked_answer(kind: Kind, bubbles: [Measure], looks: [Look], writer: Writer) -> u64? {
   require bubbles.size == looks.size <= max_choices
 
+  claim (result is not none) == rules.ticks_agree(kind, bubbles, looks, writer)
+  claim if result is some(choices) { rules.are_ticked_choices(choices, bubbles, looks, writer) }
+
   tick = bubbles[try looks.find(:ticked)]
-  var choices: u64 = 0
-  for at, bubble in bubbles {
-    verdict = writer.judge_beside(tick, bubble, looks[at])
-    if verdict == :empty { continue }
-    if verdict != :mark or (kind == :single_choice and choices != 0) { return none }
-    choices |= u64(1) << at
+  verdicts = List.filled_by(bubbles.size, at => writer.judge_beside(tick, bubbles[at], looks[at]))
+  if not verdicts.all(verdict => verdict is :empty | :mark) { return none }
+  if kind == :single_choice and verdicts.count(verdict => verdict == :mark) > 1 { return none }
+  marked_bubbles(verdicts)
+}
+
+fn marked_bubbles(verdicts: [Verdict]) -> u64 {
+  require verdicts.size <= max_choices
+  claim every at in 0..64 {
+    has_bit(result, at) == (at < verdicts.size and verdicts[at] == :mark)
   }
 
-  if choices == 0 { none } else { some(choices) }
+  var choices: u64 = 0
+  for at, verdict in verdicts {
+    choices |= if verdict == :mark { u64(1) << at } else { 0 }
+  }
+
+  choices
 }
 
 fn has_verdict(bubbles: [Measure], writer: Writer, verdict: Verdict) -> Bool {

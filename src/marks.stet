@@ -135,16 +135,36 @@ pub fn Writer.judge(self, bubble: Measure) -> Verdict {
 // Judges a bubble again, in a question that has a clear tick or cross. A sheet with no fills
 // doesn't show how hard its writer presses, but that tick does.
 pub fn Writer.judge_beside(self, tick: Measure, bubble: Measure, look: Look) -> Verdict {
+  spec darkness = bubble.darkness
+
+  // As above, these give its limits in NOTES.md's own numbers.
+  claim (result == :mark)
+    == if @judge(bubble) == :mark {
+      darkness >= 280 or darkness * 100 >= tick.peak * 45
+    } else {
+      look == :ticked and darkness >= 25 and bubble.is_legible and not bubble.is_circled
+    }
+
+  claim if @judge(bubble) == :empty and look != :ticked { result == :empty }
+  claim if result == :empty {
+    look != :ticked and bubble.is_legible and not bubble.is_circled
+  }
+
+  claim if result == :empty and not (look == :clean and bubble.may_be_print) {
+    (darkness < 60 or (darkness < 200 and darkness * 100 < max(@typical, tick.peak) * 30))
+      and (bubble.peak < 130 or darkness < 25 or darkness * 100 >= bubble.peak * 45)
+  }
+
   verdict = @judge(bubble)
   if verdict == :mark and bubble.darkness < plain_fill and bubble.darkness * 100 < tick.peak * 45 {
     return :faint
   }
 
-  if verdict is :empty | :mark | :illegible or bubble.is_circled { return verdict }
+  if verdict is :mark | :illegible or bubble.is_circled { return verdict }
 
   has_pencil = bubble.darkness >= lightest_pencil
   if look == :ticked {
-    return if has_pencil { :mark } else { verdict }
+    return if has_pencil { :mark } else { :partial }
   }
 
   if look == :clean and (bubble.may_be_print or not has_pencil) { return :empty }

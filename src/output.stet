@@ -74,8 +74,8 @@ pub fn fill_in(
 
   claim 0 <= result <= readings.size
   claim every at, reading in readings {
-    rules.is_right_answer(answers[at], reading.kind, reading.bubbles, writer)
-      and rules.does_no_harm(answers[at], reading.kind, reading.bubbles)
+    rules.is_right_with_ticks(answers[at], reading.kind, reading.bubbles, reading.looks, writer)
+      and rules.takes_a_lone_tick(answers[at], reading.bubbles, reading.looks, writer)
   }
 
   claim every item in review[..result] {
@@ -106,8 +106,8 @@ pub fn fill_in(
 
 fn answer_for(reading: Reading, writer: Writer) -> Answer {
   claim has_one_status(result)
-  claim rules.is_right_answer(result, reading.kind, reading.bubbles, writer)
-  claim rules.does_no_harm(result, reading.kind, reading.bubbles)
+  claim rules.is_right_with_ticks(result, reading.kind, reading.bubbles, reading.looks, writer)
+  claim rules.takes_a_lone_tick(result, reading.bubbles, reading.looks, writer)
 
   match outcome_of(reading, writer) {
     :answered(choices) => Answer { status: answered, choices }
@@ -118,10 +118,12 @@ fn answer_for(reading: Reading, writer: Writer) -> Answer {
 }
 
 fn outcome_of(reading: Reading, writer: Writer) -> Outcome {
-  match decide.ticked_answer(reading.kind, reading.bubbles, reading.looks, writer) {
-    some(choices) => :answered(choices)
-    none => decide.decide(reading.kind, reading.bubbles, writer)
-  }
+  outcome = decide.decide(reading.kind, reading.bubbles, writer)
+  if outcome is not :doubtful(_, _) { return outcome }
+
+  choices =
+    decide.ticked_answer(reading.kind, reading.bubbles, reading.looks, writer) else return outcome
+  :answered(choices)
 }
 
 table code_of(reason: Reason) -> u8 {

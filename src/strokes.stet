@@ -147,7 +147,7 @@ fn blurred(sketch: Sketch) -> Sketch { smeared(smeared(sketch, 1), side) }
 // Mixes each point with the ones that are `step` before and after it. The edges stay as they are.
 fn smeared(sketch: Sketch, step: u8) -> Sketch {
   List.filled_by(grid.size, at => {
-    if not 0 < at / step % side < side - 1 { return sketch[at] }
+    if not (step <= at < grid.size - step and 0 < at % side < side - 1) { return sketch[at] }
     (sketch[at - step] + 2.0 * sketch[at] + sketch[at + step]) / 4.0
   })
 }

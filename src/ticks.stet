@@ -45,6 +45,8 @@ pub fn find(
 ) -> List<List<Look>> {
   require measures.size == sheet.sites.size
   require every at, sites in sheet.sites { measures[at].size == sites.size }
+  claim result.size == measures.size
+  claim every at, bubbles in measures { result[at].size == bubbles.size }
 
   questions = List.filled_by(measures.size, at => {
     List.filled_by(measures[at].size, choice => {
