@@ -36,15 +36,18 @@ const inside: List<Index> =
 // A bare bubble's print leaves less than this.
 const faintest_trace = 0.15
 
-// Anything lighter may be a smudge, or what's left of the print.
-const lightest_pencil = 0.17
+// An eraser leaves less than this.
+const lightest_fill = 0.17
 
 // Pencil can't be told from noise on print that leaves less of the light than this.
 const least_room = 0.35
 
+// Print may be darker than usual by this share, even after a blur.
+const print_variation = 0.15
+
 // A line may be hidden by print that's this dark, for this far.
 const hiding_print = 0.3
-const longest_gap = 0.6
+const longest_gap = 0.7
 
 // The part of the lines that's in the ring is at least this long, and they cover this many points.
 const least_span = 0.8
@@ -104,9 +107,9 @@ pub fn find(seen: Sketch, print: Sketch) -> Tick? {
   pencil = without_print(blurred(seen), soft_print)
 
   // A cross on top of a fill may be meant to cancel it.
-  if quantile(inside.map(at => pencil[at]), 0.15) >= lightest_pencil { return none }
+  if quantile(inside.map(at => pencil[at]), 0.15) >= lightest_fill { return none }
 
-  cutoff = max(lightest_pencil, peak_of(pencil) / 2.0)
+  cutoff = max(faintest_trace, peak_of(pencil) / 2.0)
   drawn = joined_to(try inside.max_by(at => pencil[at]), pencil, cutoff, soft_print)
   if drawn.size < least_points { return none }
 
@@ -117,7 +120,11 @@ pub fn find(seen: Sketch, print: Sketch) -> Tick? {
   depths = drawn.map(at => depth_at(pencil, at, cutoff))
   if depths.any(depth => depth > patch_radius) { return none }
 
-  points = drawn.map(at => grid[at])
+  // What's barely darker than the print needn't lie on the lines.
+  points =
+    drawn.filter(at => pencil[at] >= cutoff + print_variation * soft_print[at]).map(at => grid[at])
+  if points.is_empty() { return none }
+
   half_width = max(least_half_width, quantile(depths, 0.9) + bend)
   lines = fit(points, half_width) else return none
   distances = points.map(point => point.length())
@@ -165,7 +172,8 @@ fn joined_to(start: Index, pencil: Sketch, cutoff: F64, print: Sketch) -> List<I
       if is_reached[next] { continue }
       if pencil[next] >= cutoff {
         reached.push((next, 0.0))
-      } else if print[next] >= hiding_print and hidden + step.length <= longest_gap {
+      } else if may_hide(print[next], pencil[next], cutoff)
+          and hidden + step.length <= longest_gap {
         reached.push((next, hidden + step.length))
       } else {
         continue
@@ -176,6 +184,11 @@ fn joined_to(start: Index, pencil: Sketch, cutoff: F64, print: Sketch) -> List<I
   }
 
   reached.filter(((_, hidden)) => hidden == 0.0).map(((at, _)) => at)
+}
+
+// Pencil may add little to print that's darker than itself.
+fn may_hide(print: F64, pencil: F64, cutoff: F64) -> Bool {
+  print >= hiding_print or print + pencil >= cutoff
 }
 
 // Returns how far a point is from the pencil's edge.

@@ -10,9 +10,12 @@ fn draw(edit paper: Paper, corners: [(F64, F64)], width: F64 = 0.5) {
   paper.line(corners.map(((x, y)) => middle.plus(Point { x, y })), width, 0.6)
 }
 
+fn sketch_of(paper: Paper) -> Sketch {
+  grid.map(point => 1.0 - (paper.light_at(middle.plus(point.scaled(2.3))) else 1.0))
+}
+
 fn tick_on(paper: Paper) -> F64? {
-  seen = grid.map(point => 1.0 - (paper.light_at(middle.plus(point.scaled(2.3))) else 1.0))
-  find(seen, List.filled(grid.size, 0.0))?.darkness
+  find(sketch_of(paper), List.filled(grid.size, 0.0))?.darkness
 }
 
 test "a tick is found, whether it's small or large, thin or thick, or backward" {
@@ -58,4 +61,12 @@ test "nothing else is a tick or a cross" {
   }
 
   expect tick_on(paper) is none
+}
+
+test "a tick is followed across a letter that it doesn't darken" {
+  var letter = bare_paper(), ticked = bare_paper()
+  draw(edit letter, [(0.7, -1.0), (-0.6, -1.0), (-0.6, 0.0), (0.9, 0.0), (0.9, 1.0)], 0.35)
+  draw(edit ticked, [(-1.4, 0.0), (-0.3, 1.4), (1.9, -1.9)], 0.4)
+  (print, pencil) = (sketch_of(letter), sketch_of(ticked))
+  expect find(List.filled_by(grid.size, at => max(print[at], pencil[at])), print) is not none
 }
