@@ -2,7 +2,7 @@
 // bubbles that would otherwise go for review, and leaves their measures as they are.
 
 import ./circles
-import ./marks { Look, Measure, Writer, lightest_pencil }
+import ./marks { Look, Measure, Writer, lightest_mark, lightest_pencil }
 import ./oval { absorbed }
 import ./pencil
 import ./ranks { quantile }
@@ -84,6 +84,9 @@ fn look_at(seen: Sketch, spot: Spot, print: Print, grain: F64) -> Look {
   if print.bare_darkness is some(bare) and F64(spot.bubble.darkness - lightest_pencil) < bare {
     return if strokes.is_clean(seen, print.sketch) { :clean } else { :other }
   }
+
+  // An erased cross can seem dark enough where its lines meet, but not over a tenth of its bubble.
+  if spot.bubble.peak < lightest_mark { return :other }
 
   tick = strokes.find(seen, print.sketch) else return :other
   if spot.site.label != 0 and tick.extent <= letter_radius and not print.has_letter() {

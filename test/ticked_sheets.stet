@@ -24,10 +24,11 @@ table Setting | least_dpi: F64 | has_strays: Bool | least_answered: Int {
   harsh       | 60.0           | true             | 0
 }
 
-// On these, specks once passed for a tick, or a light tick for an erasure.
+// On these, specks or an erasure once passed for a tick, or a light tick for an erasure.
 const hard_seeds: List<(Setting, Int)> = [
   (:harsh, 159),
   (:harsh, 370),
+  (:harsh, 5_000_025),
   (:painted, 39),
   (:painted, 69),
   (:painted, 160),
