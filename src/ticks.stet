@@ -32,9 +32,14 @@ const darkest_tint = 0.15
 // A bubble, and what was measured in it.
 data Spot { site: Site, bubble: Measure }
 
-// How the bubbles with one label look when they're bare, and how dark they then measure. That's
-// none if the sheet has no such bubble, and the sketch may then have a little pencil in it.
-data Print { sketch: Sketch, bare_darkness: F64? }
+// How the bubbles with one label look when they're bare.
+data Print {
+  sketch: Sketch,
+  // How dark they then measure, if any may be bare.
+  bare_darkness: F64?,
+  // False if it was learned from ticked bubbles, and may have a little of their pencil.
+  is_sure: Bool,
+}
 
 // Returns what's seen in each question's bubbles.
 pub fn find(
@@ -81,8 +86,9 @@ fn is_in_doubt(spot: Spot, writer: Writer) -> Bool {
 
 // `grain` is how much noise makes the darkness vary.
 fn look_at(seen: Sketch, spot: Spot, print: Print, grain: F64) -> Look {
-  if print.bare_darkness is some(bare) and F64(spot.bubble.darkness - lightest_pencil) < bare {
-    return if strokes.is_clean(seen, print.sketch) { :clean } else { :other }
+  least_added = if print.is_sure { lightest_pencil } else { tick_weight }
+  if print.bare_darkness is some(bare) and F64(spot.bubble.darkness - least_added) < bare {
+    return if print.is_sure and strokes.is_clean(seen, print.sketch) { :clean } else { :other }
   }
 
   // An erased cross can seem dark enough where its lines meet, but not over a tenth of its bubble.
@@ -94,7 +100,7 @@ fn look_at(seen: Sketch, spot: Spot, print: Print, grain: F64) -> Look {
   }
 
   // Print that was learned from ticked bubbles takes a little off each tick.
-  share = if print.bare_darkness is none { 0.85 } else { 1.0 }
+  share = if print.is_sure { 1.0 } else { 0.85 }
   if tick.darkness >= max(share * lightest_tick, grains_in_tick * grain) { :ticked } else { :other }
 }
 
@@ -102,7 +108,7 @@ fn look_at(seen: Sketch, spot: Spot, print: Print, grain: F64) -> Look {
 // learned from, it would pass for a small tick in the others.
 fn Print.has_letter(self) -> Bool {
   letter = List.filled_by(grid.size, at => if grid[at].length() < 0.55 { @sketch[at] } else { 0.0 })
-  @bare_darkness is not none and strokes.peak_of(letter) >= lightest_letter
+  @is_sure and strokes.peak_of(letter) >= lightest_letter
 }
 
 // Returns the share of light that's absorbed by the corner marks, or by the darkest pencil if
@@ -161,16 +167,29 @@ fn from_other_labels(sheet: Registration, spots: [Spot], black: F64) -> Print? {
 fn from_ticked_bubbles(sheet: Registration, tone: Tone, labeled: [Spot], black: F64) -> Print? {
   unfilled = labeled.filter(spot => spot.bubble.may_be_print or not spot.bubble.is_filled())
   if not pencil.are_handwritten(sheet, unfilled.map(spot => spot.site), tone, black) { return none }
-  Print { sketch: try shared_by(sheet, unfilled, black, 0.1), bare_darkness: none }
+
+  // If some are much lighter and alike, they may be bare, though their letter couldn't be learned.
+  lighter = lighter_by_a_tick(unfilled) else []
+  are_ticks = pencil.are_handwritten(sheet, lighter.map(spot => spot.site), tone, black)
+  Print {
+    sketch: try shared_by(sheet, unfilled, black, 0.1),
+    bare_darkness: if are_ticks { none } else { usual_darkness(lighter) },
+    is_sure: false,
+  }
 }
 
 fn print_of(sheet: Registration, bare: [Spot], black: F64) -> Print? {
-  if bare.is_empty() { return none }
-
   Print {
     sketch: try shared_by(sheet, bare, black, 0.5),
-    bare_darkness: quantile(bare.map(spot => F64(spot.bubble.darkness)), 0.5),
+    bare_darkness: usual_darkness(bare),
+    is_sure: true,
   }
+}
+
+fn usual_darkness(spots: [Spot]) -> F64? {
+  if spots.is_empty() { return none }
+
+  quantile(spots.map(spot => F64(spot.bubble.darkness)), 0.5)
 }
 
 // Returns the darkness at each point that all but this share of the bubbles have.

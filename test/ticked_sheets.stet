@@ -24,11 +24,12 @@ table Setting | least_dpi: F64 | has_strays: Bool | least_answered: Int {
   harsh       | 60.0           | true             | 0
 }
 
-// On these, specks or an erasure once passed for a tick, or a light tick for an erasure.
+// On these, specks, a letter or an erasure once passed for a tick, or a light tick for an erasure.
 const hard_seeds: List<(Setting, Int)> = [
   (:harsh, 159),
   (:harsh, 370),
   (:harsh, 5_000_025),
+  (:harsh, 6_000_618),
   (:painted, 39),
   (:painted, 69),
   (:painted, 160),
