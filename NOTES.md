@@ -2,6 +2,7 @@
 
 ## Open questions
 - On a form that accepts ticks, should a single-choice question with two ticks, or a tick and a fill, be `multiple`? The ticket doesn't say, and one of them may be a crossing out. So it goes for review, as it does with the switch off.
+- Should ticks be answered in a black-and-white scan? The ticket only asks for gray, and a thin printed cross passed for one there, against rule 6. So they go for review.
 
 ## Rules that must always hold
 1. Every question gets exactly one status: answered, blank, multiple or doubtful.
@@ -28,7 +29,7 @@ README.md gives the limits of rules 2, 5 to 9 and 11, where a scan has lost a ma
 - A bubble that's dark enough for a mark is illegible if it may just be colored paper. That's if it was compared with a white that's lighter than the paper around its ring by 6% of black, and half of it is less than 6% darker than that paper. Or it's if that paper is itself 17% lighter than the paper farther out, and half of the bubble is less than 20% darker than the latter.
 - A bubble is illegible if the paper just outside it is darker than that farther out by 20% of black, unless a circle around an unfilled bubble explains that. So is one that measures under 20%, but 25% or more against the paper farther out.
 - A dark bubble is also illegible if its darkness runs on in a straight line past both sides of its ring, as a fold's shadow does. Fills that run together on a tight form can do that too.
-- A mark fills its bubble, and is at least 20% of black, 60% of the writer's usual mark and 45% of their darkest ones.
+- A mark, other than a tick or a cross, fills its bubble, and is at least 20% of black, 60% of the writer's usual mark and 45% of their darkest ones.
 - An erasure has no stroke in it, and is under 20% of black and 30% of the usual mark. Anything between that and a mark is doubtful, unless it's under 6% of black.
 - Those limits were chosen on simulated scans, and stay until there are real ones.
 - A bubble is filled if it's at least 55% as dark as its darkest tenth.
@@ -36,11 +37,11 @@ README.md gives the limits of rules 2, 5 to 9 and 11, where a scan has lost a ma
 - That test for a stroke isn't one of the limits that have to stay.
 - A scan is black and white if it has only two grays, and brightened if the paper around most bubbles is pure white. Both are read, and print may vary more in them.
 - One doubtful bubble makes its whole question doubtful, even beside a good mark.
-- Two marks in a single-choice question are `multiple` if the second is at least 70% as dark as the first, and doubtful if not.
+- Two fills in a single-choice question are `multiple` if the second is at least 70% as dark as the first, and doubtful if not.
 - A multiple-choice question is answered with all of its marks, and is never `multiple`.
-- On a form that accepts ticks, a clear tick or cross is a mark too. It answers its question if every other bubble is empty, or in a multiple-choice question is empty or a mark.
-- Clear means that it spans at least half of a 4.6 mm ring, in a line that's at least 0.4 mm wide and of darkness 50% or more, scanned in gray at 150 dpi or more. It may run about 1 mm past its ring.
-- A tick in a bubble that's circled or illegible goes for review.
+- On a form that accepts ticks, a clear tick or cross is a mark too. It answers its question if every other bubble is empty, or in a multiple-choice question is empty or a mark. It adds at least 2.5% of black to its bubble, which isn't circled or illegible.
+- Beside a tick, an even smudge is an erasure if it's under 20% of black and 30% of the tick's darkest tenth. A fill there has to be at least 28% of black or 45% of that tenth, since a heavy erasure passes for a mark on a sheet with no other fills.
+- A letter that's ticked too often to be learned is learned again for the questions that have a tick: from at least three bubbles that are lighter by a tick, or else from what its bubbles share, if they differ as handwriting does. A question with no tick doesn't gain from that.
 - A printed letter is learned from at least three unfilled bubbles with its label, most of them with no stroke. If it can't be, those bubbles usually go for review, and one that's a quarter bare is never an answer.
 - A ring shows if three quarters of its line is darker than the paper by 5% of black, and by twice the scan's noise. On paper that's darker than gray 100, it takes as many grays as it would there. If pencil lies on the paper just outside it, the paper inside it and farther out is used.
 - A ring doesn't show if a patch hides part of it. That's one even gray from inside the ring to well outside it, or over half of the ring if it's under 20% of black. Pencil that's as even and spills as far counts too.
