@@ -1,7 +1,7 @@
 # Reviews
 
 ## 2027-01-09, at dd9ed24
-I called the C library on some 10,000 scans from a renderer of my own, with real typefaces, and ran `ticked_sheets` on 1,200 new seeds. I tried true/false and numbered forms, forms of 3 to 100 questions, favorite letters, ticks that are curved, oversized or off center, erasures, pale print, large rings, tints, tables, streaks, JPEG, timing squares, other units, 1,200 dpi, and bad files among good ones. Nothing panicked or took over 6 seconds, and no sheet was read the wrong way up. All scans were simulated.
+I called the C library on over 10,000 scans from a renderer of my own, with real typefaces, and ran `ticked_sheets` on 1,200 new seeds. I tried true/false and numbered forms, forms of 3 to 100 questions, favorite letters, ticks that are curved, oversized or off center, erasures, pale print, large rings, tints, tables, streaks, JPEG, timing squares, other units, 1,200 dpi, and bad files among good ones. Nothing panicked or took over 6 seconds, and no sheet was read the wrong way up. All scans were simulated.
 
 Below, `accepts_ticks` is on unless it says otherwise, questions count from 1, and points are in mm from the bubble's center. "The sample" is `Paper.print(form.letter(), dpi / 25.4, 0.7)`, read with `Scanner { degrees: 1.0 }` at 200 dpi, with `pen_tick(…, Pen {})` in A, B, C, D, E in turn wherever nothing else is said.
 
@@ -46,6 +46,6 @@ Each of these gave no review. README.md names the first three as limits.
 - **A scribbled-out tick is chosen** in a multiple-choice question, even with just three strokes over it. In a single-choice one, beside the new tick, it goes for review.
 - **A tick beside its bubble is blank,** such as one between two rings. README.md doesn't say so, and the youngest pupils may do it often.
 
-These lose nothing, but cost time:
-- **Large rings defeat the switch.** In 10 mm rings, as young pupils' forms may have, over half of the ticks that are 0.4 mm wide and of darkness 50% can go for review, and in 12 mm rings all did.
+These cost time:
+- **Large rings defeat the switch.** In 10 mm rings, as young pupils' forms may have, over half of the ticks that are 0.4 mm wide and of darkness 50% can go for review, and in 12 mm rings all did, sometimes without the ticked bubble as a suspect.
 - **Timing squares of the corner marks' size,** down both margins, take a sheet from 50 ms to as much as 1.7 s, or 5.5 s with a lost corner.
