@@ -49,3 +49,43 @@ Each of these gave no review. README.md names the first three as limits.
 These cost time:
 - **Large rings defeat the switch.** In 10 mm rings, as young pupils' forms may have, over half of the ticks that are 0.4 mm wide and of darkness 50% can go for review, and in 12 mm rings all did, sometimes without the ticked bubble as a suspect.
 - **Timing squares of the corner marks' size,** down both margins, take a sheet from 50 ms to as much as 1.7 s, or 5.5 s with a lost corner.
+
+## 2027-01-09, a second review, at e56cf72
+I looked where the first one didn't, with about 8,000 simulated scans, most from a renderer of my own. I tried a printer's faults, what scanning software does (gamma, sharpening, dithering and straightening), pleated paper, reused sheets, show-through, two cards in one scan, checklists, small and flat bubbles, hatched, spiral and spilled fills, and forms of up to 5,760 bubbles. Nothing panicked, and no pleat gave a wrong answer. Four threads that read one scan 2,000 times all agreed, and memory stayed level.
+
+Below, "the sample" is `Paper.print(form.letter(), 200.0 / 25.4, 0.7)`, read with `Scanner { degrees: 1.0 }`. `accepts_ticks` is off unless it says otherwise. None of the wrong readings was on the review list.
+
+### Bugs, worst first
+**1. One white streak from the printer gives 75 answers on an untouched sheet,** with `accepts_ticks` on.
+- Input: the sample with no pencil at all, after `patch(Point { x: 79.0, y: 140.0 }, 1.2, 280.0, 0.0, 0.0)`. That's an unprinted line 1.2 mm wide, down through the B's of questions 26 to 50.
+- Right: every question is blank or doubtful, by rules 6 and 9. With the switch off, all are doubtful.
+- Seen: `read_sheet --ticks` answers B for the 75 questions that the streak doesn't touch, and reports no damage. If the form is multiple-choice and ticked A to E in turn, all 100 are answered, and 60 gain a B that wasn't ticked.
+- In print of darkness 90%, a streak 0.5 mm wide at x = 91.4 gives 73 D's. Uneven toner does it too: with letters of 90% in a 0.3 mm line, and the rings and letters of C at 50% in questions 26 to 50, the other 75 are answered C. So does print that fades across the page from 70% to 40%, for 3 skipped questions in DejaVu Sans. A printer would repeat such a fault on a whole batch.
+
+**2. On a sheet that was erased and used again, the erasures are answered.**
+- Input: the sample, with `fill(…, 0.65)` in questions 1 to 5, and a heavy erasure, `fill(…, 0.21)`, in each of the other 95.
+- Right: those 95 are doubtful or blank, by rule 6. They're a third as dark as this writer's marks. README.md excuses this only on a sheet with no real mark, and with six real marks, the other 94 are doubtful.
+- Seen: all 100 are answered. The same goes for one real mark and 19 erasures, or two and 38.
+
+**3. A black-and-white scan that was straightened has its print answered,** with `accepts_ticks` on.
+- Input: a card of 24 Y/N questions in DejaVu Sans, 2.2 mm high and of darkness 70%, with a tick of darkness 80% in about 60% of them. It's scanned at 200 dpi, up to 2 degrees crooked, and cut at gray 128. Then it's turned straight with bilinear interpolation, as scanning software may do, which leaves grays at its edges.
+- Right: the skipped questions are blank or doubtful, by rule 6. README.md says that any tick in a black-and-white scan is reviewed, though NOTES.md counts a scan as one only if it has just two grays.
+- Seen: on 15 of 200 cards, skipped questions are answered N, 33 in all. None is if the same cards are scanned in gray, aren't straightened, or are read with the switch off.
+
+**4. On a checklist, circles drawn inside the rings are read as blank.**
+- Input: the sample with one bare bubble to a question, `form.letter().with_choices(1).without_letters()`, and `circle(question, 0, 3.6, 0.65)` in questions 1 to 80. That's a dark circle 3.6 mm across, in a 4.6 mm ring.
+- Right: those 80 are doubtful or answered, by rule 5. With 60 such circles, all are doubtful.
+- Seen: 30 of the 80 are blank. README.md lets neat marks pass for print, but not those that differ as handwriting does. With circles from 3.3 to 3.9 mm across that wander by 0.3 mm, in about 85% of the bubbles, 77 of 415 were still lost.
+
+**5. In a scan with a gamma of 2.2, a light fill that spills over its ring is read as blank.**
+- Input: the sample's layout, with squares that absorb 95% of the light. Eighty fills absorb 85%, and twenty absorb 30% and are 6 mm across. It's scanned at 200 dpi, and each gray is 5 + 235 × light^(1/2.2), as in an ordinary sRGB file.
+- Right: the twenty are doubtful or answered, by rule 5. README.md keeps a fill that absorbs 30% of the light, and doesn't ask for linear grays, which are all that the simulator makes.
+- Seen: all twenty are blank. At 35% and 6.4 mm, five are. With linear grays none is lost, and nor is a fill of the ring's own size.
+
+### For the owner to decide
+- **Marks that show through from the back are answers,** if the two sides' bubbles line up. With a quarter of the back's black ink showing, an unused front had 100 answers and no review. At 10 to 15% they all went for review.
+- **Of two cards in one scan, one can be dropped without a word.** Two that are printed alike are refused. But if one has lost a corner, or its squares have darkness 80% against 92%, the other is read as if it were alone.
+
+These cost time:
+- **Sharpening can send a whole untouched sheet for review.** An unsharp mask of 100% and radius 0.2 mm did so at 200 and 300 dpi, for print of darkness 90%, and with linear grays for 70% too. README.md says that a sharp gray scan is blank, and doesn't mention sharpening.
+- **Timing squares cost more on a form with no orientation mark.** A sheet of 500 bubbles took 2 to 4 s, or 10 s with a lost corner. One of 1,575 took 17 s, or 39 s, against half a second without them. The answers were right.
